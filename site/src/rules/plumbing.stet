@@ -27,9 +27,10 @@ pub fn Node.weighted_sum(self, temperatures: [Int]) -> Int {
 }
 
 // This is the puzzle's one law. An inlet runs hot or cold, and a junction is exactly the weighted
-// average of its feeds.
+// average of its feeds, which puts it somewhere between the two.
 pub spec fn obeys_law(node: Node, temperature: Int, temperatures: [Int]) -> Bool {
   if node.feeds.is_empty() { return temperature == cold or temperature == hot }
+  if not cold <= temperature <= hot { return false }
 
   (every pipe in node.feeds { 0 <= pipe.from < temperatures.size })
     and node.feeds.sum(pipe => pipe.width.weight) * temperature
@@ -56,6 +57,7 @@ fn Node.can_be(self, temperature: Int, temperatures: [Int]) -> Bool {
   claim result == obeys_law(self, temperature, temperatures)
 
   if @is_inlet() { return temperature == cold or temperature == hot }
+  if not cold <= temperature <= hot { return false }
 
   @feeds.all(pipe => 0 <= pipe.from < temperatures.size)
     and @total_weight() * temperature == @weighted_sum(temperatures)

@@ -12,6 +12,14 @@ pub spec fn within(span: Span, n: Int) -> Bool {
 
 pub fn exactly(n: Int) -> Span { Span { low: n, high: n, step: 0 } }
 
+pub fn either(low: Int, high: Int) -> Span {
+  require low < high
+
+  Span { low, high, step: high - low }
+}
+
+pub fn between(low: Int, high: Int) -> Span { Span { low, high, step: 1 } }
+
 pub fn Span.is_exact(self) -> Bool { @low == @high }
 
 pub fn Span.is_in_range(self, n: Int) -> Bool { @low <= n <= @high }
