@@ -1,4 +1,5 @@
 import ./plumbing { Node, Pipe }
+import ./puzzle { Puzzle }
 
 pub fn narrow(from: Int) -> Pipe { Pipe { from, width: :narrow } }
 pub fn wide(from: Int) -> Pipe { Pipe { from, width: :wide } }
@@ -22,3 +23,11 @@ pub fn hut() -> List<Node> {
 }
 
 pub const hut_temperatures: List<Int> = [70, 10, 70, 40, 30, 35]
+
+// The hut, with a thermometer on F alone.
+pub fn hut_puzzle() -> Puzzle {
+  var made = puzzle.fully_metered(hut(), hut_temperatures, 2) else panic("the hut can be solved")
+  for at in 0..6 { made.remove_if_spare(at) }
+
+  made
+}
