@@ -4,6 +4,9 @@
 pub const cold = 10
 pub const hot = 70
 
+// A bather shivers below this, and is scalded above it.
+pub const comfortable = 40
+
 pub type Temperature = Int where cold <= it <= hot
 
 pub table Width | weight: Int {
@@ -18,6 +21,8 @@ pub data Pipe { from: Int, width: Width }
 pub data Node { row: Int, column: Int, feeds: List<Pipe> = [] }
 
 pub fn Node.is_inlet(self) -> Bool { @feeds.is_empty() }
+
+pub fn Node.is_fed_by(self, at: Int) -> Bool { @feeds.any(pipe => pipe.from == at) }
 
 // What a junction's average is divided by.
 pub fn Node.total_weight(self) -> Int { @feeds.sum(pipe => pipe.width.weight) }

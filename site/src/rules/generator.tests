@@ -1,0 +1,65 @@
+import ./plumbing { Node }
+
+// Runs the water down from the inlets whose bits are set in `hot_inlets`. It shares no code with
+// the rules, and gives none if some junction isn't a whole number.
+fn run_water(nodes: [Node], hot_inlets: Int) -> List<Int>? {
+  var temperatures = List<Int>(), bits = hot_inlets
+  for node in nodes {
+    if node.feeds.is_empty() {
+      temperatures.push(if bits % 2 == 1 { 70 } else { 10 })
+      bits /= 2
+      continue
+    }
+
+    shares = node.feeds.flat_map(
+      pipe => List.filled(if pipe.width == :wide { 2 } else { 1 }, temperatures[pipe.from])
+    )
+    if shares.sum() % shares.size != 0 { return none }
+    temperatures.push(shares.sum() / shares.size)
+  }
+
+  temperatures
+}
+
+test "trying every setting of the inlets finds just the puzzle's solution" {
+  made = puzzle_at(Address { building: each(Building.all), number: each(1, 2, 3, 4, 5, 6, 9999) })
+  settings = 2.pow(made.nodes.count(node => node.feeds.is_empty()))
+  var answers = List<List<Int>>()
+  for hot_inlets in 0..settings {
+    water = run_water(made.nodes, hot_inlets) else continue
+    if every at, reading in made.thermometers { reading is none or reading == water[at] } {
+      answers.push(water)
+    }
+  }
+
+  expect answers == [made.solution]
+}
+
+test "a puzzle has no spare thermometer, and is as hard as its building says" {
+  building = each(Building.all)
+  made = puzzle_at(Address { building, number: each(1..4) })
+  expect not solver.can_fill(made.nodes, made.thermometers, building.reach - 1)
+
+  var thinned = copy made
+  for at in 0..made.nodes.size { thinned.remove_if_spare(at) }
+
+  expect thinned.thermometers == made.thermometers
+}
+
+test "every pipe leads to a shower, and the bathers are a mix of scalded and shivering" {
+  made = puzzle_at(Address { building: each(Building.all), number: each(1..4) })
+  for at in 0..made.nodes.size {
+    expect made.showers().has(at) or made.nodes.any(node => node.is_fed_by(at))
+  }
+
+  showers = made.showers().map(at => made.solution[at])
+  expect showers.any(it => it < 40) and showers.any(it => it > 40) and not showers.has(40)
+}
+
+// Links and saved games name a puzzle by its address, so an address has to keep its puzzle.
+test "an address always gives the same puzzle" {
+  expect puzzle_at(Address {}).solution == [10, 70, 10, 70, 30, 50, 40, 20, 60, 25, 55]
+  tower = puzzle_at(Address { building: :tower, number: 3 })
+  expect tower.solution[18..] == [15, 22, 35, 53, 65]
+  expect tower.thermometers[18..] == [none, 22, none, none, 65]
+}
