@@ -45,7 +45,8 @@ fn Draft.choose_junction(self, row: Int, column: Int, edit rng: Rng) -> Node? {
     scored.push((rng.below(20) + 10 * repeats + 7 * feeds.size, junction))
   }
 
-  scored.min_by(it => it.0).map(it => it.1)
+  (_, best) = try scored.min_by(it => it.0)
+  best
 }
 
 // A pipe can come from either node diagonally above, or straight down between those two. So no

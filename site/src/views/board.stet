@@ -1,0 +1,38 @@
+import ../game
+import ./dial { Dial }
+import ./house { House }
+import ./layout { center }
+import ./pipes { Mains, PipeRun, Supply }
+
+pub view Board() {
+  live width = layout.width(game.address.building)
+  live height = layout.height(game.address.building)
+  live nodes = game.puzzle.nodes
+
+  <div
+    class="board"
+    role="group"
+    aria-label="The pipes"
+    style.--width={@width}
+    style.--height={@height}
+  >
+    <svg viewBox="0 0 {@width} {@height}">
+      <g aria-hidden="true">
+        <House address={game.address}/>
+        <Mains width={@width}/>
+        for at, node in @nodes key at {
+          if node.is_inlet() { <Supply inlet={node} water={game.grid[at]}/> }
+          for pipe in node.feeds key pipe.from {
+            <PipeRun
+              from={center(@nodes[pipe.from])}
+              to={center(node)}
+              width={pipe.width}
+              water={game.grid[pipe.from]}
+            />
+          }
+        }
+      </g>
+    </svg>
+    for at in 0..@nodes.size { <Dial at={at}/> }
+  </div>
+}

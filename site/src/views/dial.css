@@ -1,0 +1,48 @@
+/* --unit is one unit of the drawing. On a phone, a dial shrinks less than the drawing does. */
+.dial {
+  position: absolute;
+  left: calc(var(--x) * var(--unit));
+  top: calc(var(--y) * var(--unit));
+  translate: -50% -50%;
+  display: grid;
+  place-content: center;
+  justify-items: center;
+  gap: 0;
+  width: 2.8em;
+  height: 2.8em;
+  min-width: 0;
+  min-height: 0;
+  padding: 0;
+  border: 0.18em solid var(--brass);
+  border-radius: 50%;
+  box-shadow: 0 0 0 0.08em #6b3d22, 0 0.2em 0.3em #0004;
+  background: #fffdf8;
+  color: var(--ink);
+  font: bold max(13px, 20 * var(--unit)) / 1 var(--font-sans);
+  cursor: pointer;
+  touch-action: manipulation;
+}
+
+.filled { background: hsl(var(--hue) 90% 92%); color: hsl(var(--hue) 70% 27%) }
+.metered { background: hsl(var(--hue) 45% 22%); color: white }
+.inlet { border-color: #aab4bd; border-radius: 28% }
+.inlet.filled { background: hsl(var(--hue) 75% 42%); color: white }
+
+.unknown { color: #8d867b; font-weight: normal }
+.word { font-size: 0.5em; letter-spacing: 0.06em; text-transform: uppercase }
+
+.letter, .gauge {
+  position: absolute;
+  top: 50%;
+  translate: 0 -50%;
+  display: grid;
+  place-content: center;
+  width: 1.5em;
+  height: 1.5em;
+  border-radius: 50%;
+  font-size: max(10px, 0.62em);
+}
+
+.letter { left: -1.3em; background: var(--ink); color: white; box-shadow: 0 0 0 1px #fff9 }
+.gauge { right: -1.4em; height: 2.1em; border-radius: 1em; background: white; color: #c4281c; box-shadow: 0 0 0 0.12em #6b3d22 }
+.gauge :global(svg) { width: 1.5em; height: 1.5em }

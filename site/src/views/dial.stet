@@ -1,0 +1,51 @@
+import icons { Icon }
+import ../game
+import ../rules/plumbing { hot, name_of }
+import ./layout
+
+// The face of one inlet or junction. It's a real button, laid over the drawing.
+pub view Dial(at: Int) {
+  live node = game.puzzle.nodes[at]
+  live shown = game.grid[at]
+  live place = layout.center(@node)
+  live is_metered = game.puzzle.has_thermometer(at)
+
+  <button
+    id="dial-{at}"
+    class="plain dial"
+    class.inlet={@node.is_inlet()}
+    class.metered={@is_metered}
+    class.filled={@shown is not none}
+    style.--x={@place.x}
+    style.--y={@place.y}
+    style.--hue={@shown.map(layout.hue)}
+    aria-label="{title_of(at)}, {@shown.map(it => "{it}°") else "empty"}"
+  >
+    <span class="letter">{name_of(at)}</span>
+    if @shown is some(temperature) {
+      <span class="figure">"{temperature}°"</span>
+      if @node.is_inlet() {
+        <span class="word">
+          if temperature == hot { "hot" } else { "cold" }
+        </span>
+      }
+    } else {
+      <span class="figure unknown">"?"</span>
+    }
+    if @is_metered {
+      <span class="gauge"><Icon name={icons.thermometer}/></span>
+    }
+  </button>
+}
+
+pub fn title_of(at: Int) -> Text {
+  kind = if game.puzzle.nodes[at].is_inlet() {
+    "Inlet"
+  } else if game.puzzle.has_thermometer(at) {
+    "Thermometer"
+  } else {
+    "Junction"
+  }
+
+  "{kind} {name_of(at)}"
+}

@@ -1,0 +1,29 @@
+// Where things go in the drawing, in the units of its viewBox.
+import ../rules/building { Building }
+import ../rules/plumbing { Node, cold, hot }
+
+const column_width = 62
+const row_height = 90
+const margin = 84
+const top_row = 142
+const bathroom_height = 190
+
+pub const wall = 16
+pub const eaves = 62
+
+pub data Point { x: Int, y: Int }
+
+pub fn center(node: Node) -> Point {
+  Point { x: margin + node.column * column_width, y: top_row + node.row * row_height }
+}
+
+pub fn width(building: Building) -> Int { 2 * margin + building.last_column() * column_width }
+
+pub fn floor(building: Building) -> Int {
+  top_row + (building.rows - 1) * row_height + bathroom_height
+}
+
+pub fn height(building: Building) -> Int { floor(building) + 14 }
+
+// Water mixes like paint, from blue through purple to red.
+pub fn hue(temperature: Int) -> Int { 205 + 163 * (temperature - cold) / (hot - cold) }

@@ -1,0 +1,15 @@
+.pipe-narrow { --bore: 5px }
+.pipe-wide { --bore: 16px }
+
+.outline { stroke: light-dark(#6b3d22, #1c120c); stroke-width: calc(var(--bore) + 8px) }
+.copper { stroke: #cd8450; stroke-width: calc(var(--bore) + 5px) }
+.bore { stroke-width: var(--bore) }
+.dry { stroke: #ebb98d }
+
+.collar circle { fill: #fff3dc; stroke: #6b3d22; stroke-width: 1.5 }
+.collar text { font: bold 13px var(--font-sans); fill: var(--ink); text-anchor: middle }
+
+.supply { stroke-width: 6; stroke-linecap: round; transition: opacity 0.3s }
+.hot { stroke: var(--hot) }
+.cold { stroke: var(--cold) }
+.shut { opacity: 0.15 }
