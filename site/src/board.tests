@@ -38,3 +38,12 @@ test "each pipe is drawn between the right nodes, at the right width" {
 
   expect tab.count(css(".pipe")) == 14
 }
+
+test "each bather feels the water that really reaches them" {
+  tab = open_tab("/")
+
+  // The showers run at 20°, 60°, 25° and 55°.
+  expect tab.texts(css(".shower .caption")) == ["under 40°", "over 40°", "under 40°", "over 40°"]
+  expect tab.texts(css(".shower .cry")) == ["Brr!", "Ow!", "Brr!", "Ow!"]
+  expect tab.count(css("[aria-label='The bather under J is scalded']")) == 1
+}

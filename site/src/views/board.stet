@@ -1,4 +1,6 @@
 import ../game
+import ../rules/plumbing { name_of }
+import ./bather { Bather }
 import ./dial { Dial }
 import ./house { House }
 import ./layout { center }
@@ -32,7 +34,22 @@ pub view Board() {
           }
         }
       </g>
+      for at in game.puzzle.showers() { <Shower at={at}/> }
     </svg>
     for at in 0..@nodes.size { <Dial at={at}/> }
   </div>
+}
+
+view Shower(at: Int) {
+  live place = center(game.puzzle.nodes[at])
+  live mood = bather.mood_at(game.puzzle.solution[at])
+
+  <g
+    class="shower"
+    role="img"
+    aria-label="The bather under {name_of(at)} is {@mood.name}"
+    transform="translate({@place.x} {@place.y})"
+  >
+    <Bather turn={at + game.address.number} mood={@mood}/>
+  </g>
 }
