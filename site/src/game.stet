@@ -1,10 +1,76 @@
 // The puzzle that's open, and what the player has done to it.
 import ./rules/building { Address }
 import ./rules/generator { puzzle_at }
+import ./rules/plumbing { Temperature, cold, hot }
 import ./rules/sheet { Sheet }
+
+pub table Refusal | message: Str {
+  metered         | "A thermometer's reading can't be changed."
+  lukewarm        | "An inlet is either 10° or 70°."
+  out_of_range    | "A temperature is from 10° to 70°."
+}
 
 pub var address = Address {}
 pub var work = Sheet {}
 
 pub live puzzle = puzzle_at(@address)
 pub live grid = @work.grid(@puzzle)
+
+// Until the player chooses a node, the first thermometer is selected, since that's where to start.
+var chosen: Int? = none
+pub live selected = @chosen else @puzzle.thermometers.find_where(it => it is not none) else 0
+pub live is_on_inlet = @puzzle.nodes[@selected].is_inlet()
+pub live can_write = not @puzzle.has_thermometer(@selected)
+
+// Every temperature has two digits, so the first waits here for the second.
+pub var tens: Int? = none
+pub var refusal: Refusal? = none
+
+pub fn select(at: Int) {
+  @chosen = at
+  stop_typing()
+}
+
+pub fn stop_typing() {
+  @tens = none
+  @refusal = none
+}
+
+pub fn type_digit(digit: Int) {
+  if @tens is some(tens) { return write(10 * tens + digit) }
+
+  @refusal = refusal_of(10 * digit)
+  if @refusal is none { @tens = digit }
+}
+
+pub fn write(number: Int) {
+  @tens = none
+  @refusal = refusal_of(number)
+  if @refusal is none { @work.marks[@selected] = number }
+}
+
+fn refusal_of(number: Int) -> Refusal? {
+  if @puzzle.has_thermometer(@selected) { return :metered }
+  if @is_on_inlet and number != cold and number != hot { return :lukewarm }
+  if Temperature.of(number) is none { return :out_of_range }
+
+  none
+}
+
+// Takes back half a number if there is one, and otherwise the mark.
+pub fn erase() {
+  if @tens is none { _ = @work.marks.swap_remove(@selected) }
+  stop_typing()
+}
+
+// A press on an inlet that's already selected turns it from empty to cold, to hot and back.
+pub fn press(at: Int) {
+  if at != @selected or not @is_on_inlet { return select(at) }
+
+  stop_typing()
+  match @grid[at] {
+    none => write(cold)
+    some(temperature) if temperature == cold => write(hot)
+    some(_) => erase()
+  }
+}

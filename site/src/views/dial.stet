@@ -9,6 +9,7 @@ pub view Dial(at: Int) {
   live shown = game.grid[at]
   live place = layout.center(@node)
   live is_metered = game.puzzle.has_thermometer(at)
+  live is_selected = game.selected == at
 
   <button
     id="dial-{at}"
@@ -20,9 +21,14 @@ pub view Dial(at: Int) {
     style.--y={@place.y}
     style.--hue={@shown.map(layout.hue)}
     aria-label="{title_of(at)}, {@shown.map(it => "{it}°") else "empty"}"
+    aria-current={if @is_selected { "true" }}
+    tabindex={if @is_selected { 0 } else { -1 }}
+    on.click={game.press(at)}
   >
     <span class="letter">{name_of(at)}</span>
-    if @shown is some(temperature) {
+    if @is_selected and game.tens is some(tens) {
+      <span class="figure">"{tens}_"</span>
+    } else if @shown is some(temperature) {
       <span class="figure">"{temperature}°"</span>
       if @node.is_inlet() {
         <span class="word">

@@ -1,0 +1,42 @@
+import widgets/shortcuts { Command }
+import ./game
+import ./rules/cursor { Direction }
+import ./rules/plumbing { cold, hot }
+
+pub type Order = make_cold | make_hot
+
+pub const commands: List<Command<Order>> = [
+  Command { id: :make_cold, label: "Cold, 10°", keys: "c" },
+  Command { id: :make_hot, label: "Hot, 70°", keys: "h" },
+]
+
+var listener = shortcuts.Listener()
+
+pub fn press(event: KeyEvent) {
+  if @listener.press(event, commands) is some(order) { return obey(order) }
+  if event.in_text_field or event.ctrl or event.alt or event.meta { return }
+
+  match event.key {
+    "ArrowUp" => move(:up)
+    "ArrowDown" => move(:down)
+    "ArrowLeft" => move(:left)
+    "ArrowRight" => move(:right)
+    "Backspace" | "Delete" => game.erase()
+    "Escape" => game.stop_typing()
+    else => game.type_digit(event.key.to_int() else return)
+  }
+
+  event.prevent_default()
+}
+
+fn obey(order: Order) {
+  match order {
+    :make_cold => game.write(cold)
+    :make_hot => game.write(hot)
+  }
+}
+
+fn move(direction: Direction) {
+  game.select(cursor.moved(game.puzzle.nodes, game.selected, direction))
+  Window.focus("dial-{game.selected}")
+}

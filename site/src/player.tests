@@ -1,0 +1,23 @@
+// Steps that the page tests share. Most of them play Cottage No. 1, which is this:
+//
+//   A = 10   B = 70   C = 10   D = 70
+//   E = (2A + B) / 3 = 30   F = (2B + C) / 3 = 50   G = (C + D) / 2 = 40
+//   H = (A + E) / 2 = 20   J = (B + F) / 2 = 60   K = (C + G) / 2 = 25   L = (G + D) / 2 = 55
+//
+// Its thermometers are on H and L.
+import test_tabs { BrowserTab, css }
+
+fn dial_id(letter: Str) -> Text {
+  "#dial-{"ABCDEFGHJKLMNPQRSTUVWXYZ".find_bytes(letter) else panic("no such letter")}"
+}
+
+pub fn dial(letter: Str) -> Text { css(dial_id(letter)) }
+
+pub fn figure(tab: BrowserTab, letter: Str) -> Text {
+  tab.texts(css("{dial_id(letter)} .figure"))[0]
+}
+
+pub fn pencil(tab: BrowserTab, letter: Str, digits: Str) {
+  if tab.attribute(dial(letter), "aria-current") is none { tab.click(dial(letter)) }
+  for digit in digits.chars { tab.press("{digit}") }
+}

@@ -1,0 +1,34 @@
+import icons { Icon }
+import ../game
+import ../rules/plumbing { cold, hot }
+
+pub view Keypad() {
+  <fieldset class="keypad" aria-label="Keypad" disabled={not game.can_write}>
+    if game.is_on_inlet {
+      <button
+        class="tap cold"
+        aria-pressed={game.grid[game.selected] == cold}
+        on.click={game.write(cold)}
+      >
+        <Icon name={icons.snowflake}/>"Cold {cold}°"
+      </button>
+      <button
+        class="tap hot"
+        aria-pressed={game.grid[game.selected] == hot}
+        on.click={game.write(hot)}
+      >
+        <Icon name={icons.flame}/>"Hot {hot}°"
+      </button>
+    } else {
+      for digit in [1, 2, 3, 4, 5, 6, 7, 8, 9, 0] {
+        <button on.click={game.type_digit(digit)}>"{digit}"</button>
+      }
+    }
+    <button class="erase" aria-label="Erase" on.click={game.erase()}>
+      <Icon name={icons.eraser}/>
+    </button>
+  </fieldset>
+  if game.refusal is some(refusal) {
+    <p class="refusal danger" role="alert">{refusal.message}</p>
+  }
+}

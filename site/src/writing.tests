@@ -1,0 +1,69 @@
+import test_tabs { open_tab }
+import ./player { dial, figure, pencil }
+
+with test_tabs
+
+test "a temperature is written from the keyboard or the keypad" {
+  tab = open_tab("/")
+  pencil(tab, "E", "3")
+  expect figure(tab, "E") == "3_"
+  tab.click("4")
+  expect figure(tab, "E") == "34°"
+  tab.click("Erase")
+  expect figure(tab, "E") == "?"
+}
+
+test "half a number is dropped when the player moves on, and the old mark stays" {
+  tab = open_tab("/")
+  pencil(tab, "E", "304")
+  pencil(tab, "F", "5")
+  expect figure(tab, "E") == "30°" and figure(tab, "F") == "5_"
+  pencil(tab, "E", "6")
+  tab.press(each("backspace", "escape"))
+  expect figure(tab, "E") == "30°"
+}
+
+test "an impossible temperature is refused, with the reason" {
+  tab = open_tab("/")
+  pencil(tab, "E", "30")
+  pencil(tab, "E", each("71", "8", "0"))
+  expect figure(tab, "E") == "30°"
+  expect tab.is_visible("A temperature is from 10° to 70°.")
+  pencil(tab, "A", each("4", "15"))
+  expect figure(tab, "A") == "?"
+  expect tab.is_visible("An inlet is either 10° or 70°.")
+}
+
+test "a thermometer can't be written over or erased" {
+  tab = open_tab("/")
+  pencil(tab, "H", "33")
+  expect tab.is_visible("A thermometer's reading can't be changed.")
+  tab.press("h")
+  tab.press("delete")
+  expect figure(tab, "H") == "20°" and tab.is_disabled("Erase")
+}
+
+test "an inlet is set by its buttons, by its keys, or by pressing it again" {
+  tab = open_tab("/")
+  for expected in ["?", "10°", "70°", "?"] {
+    tab.click(dial("B"))
+    expect figure(tab, "B") == expected
+  }
+
+  tab.click("Hot 70°")
+  expect figure(tab, "B") == "70°" and tab.has_text(dial("B"), "hot")
+  tab.click("Cold 10°")
+  expect figure(tab, "B") == "10°" and tab.has_text(dial("B"), "cold")
+  tab.press("h")
+  expect figure(tab, "B") == "70°"
+  tab.press("c")
+  expect figure(tab, "B") == "10°"
+}
+
+test "the arrow keys move the selection and the focus" {
+  tab = open_tab("/")
+  for (key, letter) in [("up", "E"), ("right", "F"), ("down", "J"), ("left", "H"), ("left", "H")] {
+    tab.press(key)
+    expect tab.is_focused(dial(letter)) and tab.attribute(dial(letter), "aria-current") == "true"
+  }
+}
