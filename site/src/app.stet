@@ -1,9 +1,7 @@
 import site
-import ./game
 import ./keys
 import ./views/board { Board }
-import ./views/dial
-import ./views/keypad { Keypad }
+import ./views/workbench { Workbench }
 
 const config = site.Config { base: "./" }
 
@@ -13,10 +11,7 @@ view Page() {
     <main>
       <Board/>
       <aside>
-        <section class="panel">
-          <h2>{dial.title_of(game.selected)}</h2>
-          <Keypad/>
-        </section>
+        <Workbench/>
       </aside>
     </main>
   </div>

@@ -15,6 +15,7 @@ pub var work = Sheet {}
 
 pub live puzzle = puzzle_at(@address)
 pub live grid = @work.grid(@puzzle)
+pub live verdicts = List.filled_by(@grid.size, at => sheet.verdict_at(@puzzle.nodes, @grid, at))
 
 // Until the player chooses a node, the first thermometer is selected, since that's where to start.
 var chosen: Int? = none

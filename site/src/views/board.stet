@@ -30,6 +30,7 @@ pub view Board() {
               to={center(node)}
               width={pipe.width}
               water={game.grid[pipe.from]}
+              is_lit={at == game.selected}
             />
           }
         }

@@ -52,3 +52,12 @@
 
 .dial:hover { scale: 1.05 }
 .dial[aria-current] { outline: 0.2em solid light-dark(#0f766e, #5eead4); outline-offset: 0.18em }
+
+.leaking { border-color: #e0301e; border-style: dashed }
+.drip { position: absolute; right: -0.7em; bottom: -0.6em; color: #e0301e; animation: drip 1.2s ease-in infinite }
+.drip :global(svg) { fill: #ffd0c9 }
+
+@keyframes drip {
+  60% { opacity: 1 }
+  to { translate: 0 0.6em; opacity: 0 }
+}

@@ -10,6 +10,8 @@ pub view Dial(at: Int) {
   live place = layout.center(@node)
   live is_metered = game.puzzle.has_thermometer(at)
   live is_selected = game.selected == at
+  live is_leaking = game.verdicts[at] == :leaking
+  live reading = @shown.map(it => "{it}°") else "empty"
 
   <button
     id="dial-{at}"
@@ -17,10 +19,11 @@ pub view Dial(at: Int) {
     class.inlet={@node.is_inlet()}
     class.metered={@is_metered}
     class.filled={@shown is not none}
+    class.leaking={@is_leaking}
     style.--x={@place.x}
     style.--y={@place.y}
     style.--hue={@shown.map(layout.hue)}
-    aria-label="{title_of(at)}, {@shown.map(it => "{it}°") else "empty"}"
+    aria-label="{title_of(at)}, {@reading}{if @is_leaking { ", leaking" } else { "" }}"
     aria-current={if @is_selected { "true" }}
     tabindex={if @is_selected { 0 } else { -1 }}
     on.click={game.press(at)}
@@ -41,6 +44,7 @@ pub view Dial(at: Int) {
     if @is_metered {
       <span class="gauge"><Icon name={icons.thermometer}/></span>
     }
+    if @is_leaking { <span class="drip"><Icon name={icons.droplets}/></span> }
   </button>
 }
 

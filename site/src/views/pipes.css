@@ -1,6 +1,7 @@
 .pipe-narrow { --bore: 5px }
 .pipe-wide { --bore: 16px }
 
+.glow { stroke: light-dark(#ffd83d, #d8b52c); stroke-width: calc(var(--bore) + 17px) }
 .outline { stroke: light-dark(#6b3d22, #1c120c); stroke-width: calc(var(--bore) + 8px) }
 .copper { stroke: #cd8450; stroke-width: calc(var(--bore) + 5px) }
 .bore { stroke-width: var(--bore) }

@@ -5,10 +5,11 @@ const hot_main = eaves + 16
 const cold_main = eaves + 30
 
 // A pipe takes the color of the water that's pencilled in at its top.
-pub view PipeRun(from: Point, to: Point, width: Width, water: Int?) {
+pub view PipeRun(from: Point, to: Point, width: Width, water: Int?, is_lit: Bool) {
   live line = "M{from.x} {from.y}L{to.x} {to.y}"
 
   <g class="pipe pipe-{width.name}">
+    if is_lit { <path class="glow" d={@line}/> }
     <path class="outline" d={@line}/>
     <path class="copper" d={@line}/>
     if water is some(temperature) {

@@ -1,0 +1,15 @@
+.sums { margin: 0; padding: 0; list-style: none }
+
+li {
+  display: grid;
+  grid-template-columns: 4.5rem 1fr auto;
+  align-items: center;
+  gap: 0.375rem;
+  min-height: 2rem;
+  margin: 0;
+  border-top: 1px dashed var(--border);
+}
+
+small { color: var(--muted-foreground) }
+.sum { font-size: 1rem; font-weight: bold }
+.leaking .sum { color: light-dark(#bd2f1c, #ff9c8f) }

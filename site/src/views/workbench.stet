@@ -1,0 +1,37 @@
+import icons { Icon }
+import ../game
+import ../rules/plumbing { name_of }
+import ../rules/sums
+import ./dial
+import ./keypad { Keypad }
+
+// All that the player needs for the selected node: its keypad, and each sum that it's part of.
+pub view Workbench() {
+  <section class="panel" aria-labelledby="selected">
+    <h2 id="selected">{dial.title_of(game.selected)}</h2>
+    <Keypad/>
+    <ul class="sums" aria-label="Its sums">
+      for at, node in game.puzzle.nodes key at {
+        if (at == game.selected and not node.is_inlet()) or node.is_fed_by(game.selected) {
+          <Sum at={at}/>
+        }
+      }
+    </ul>
+  </section>
+}
+
+view Sum(at: Int) {
+  <li class={game.verdicts[at].name}>
+    <small>
+      if at == game.selected { "Its average" } else { "Feeds {name_of(at)}" }
+    </small>
+    <span class="sum">{sums.average_text(game.puzzle.nodes, game.grid, at)}</span>
+    match game.verdicts[at] {
+      :open => <span></span>
+      :balanced => <span class="success" role="img" aria-label="adds up">
+        <Icon name={icons.check}/>
+      </span>
+      :leaking => <span class="badge danger">"leaks"</span>
+    }
+  </li>
+}

@@ -1,0 +1,41 @@
+import test_tabs { css, open_tab }
+import ./player { dial, pencil }
+
+with test_tabs
+
+test "a node's sums are listed, with the numbers that are known so far" {
+  tab = open_tab("/")
+  expect tab.texts(css(".sum")) == ["20 = (A + E) ÷ 2"]
+  pencil(tab, "B", "70")
+  expect tab.texts(css(".sums small")) == ["Feeds E", "Feeds F", "Feeds J"]
+  expect tab.texts(css(".sum")) == ["E = (2×A + 70) ÷ 3", "F = (2×70 + C) ÷ 3", "J = (70 + F) ÷ 2"]
+  tab.click(dial("F"))
+  expect tab.texts(css(".sums small")) == ["Its average", "Feeds J"]
+}
+
+test "the pipes into the selected junction are lit" {
+  tab = open_tab("/")
+  tab.click(dial("F"))
+  expect tab.count(css(".glow")) == 2 and tab.count(css(".glow[d$='L270 232']")) == 2
+}
+
+test "the pipes out of a node take its color" {
+  tab = open_tab("/")
+  pencil(tab, "A", "10")
+  expect tab.count(css(".bore:not(.dry)")) == 2
+  expect tab.count(css(".bore[d^='M84 142'][stroke^='hsl(205 ']")) == 2
+  expect tab.count(css(".supply.shut")) == 1 and tab.count(css(".supply.hot.shut")) == 1
+}
+
+test "a junction leaks while its numbers don't add up" {
+  tab = open_tab("/")
+  pencil(tab, "E", "40")
+  expect tab.count(css(".dial.leaking")) == 0
+  pencil(tab, "A", "10")
+  expect tab.texts(css(".dial.leaking .letter")) == ["H"]
+  expect tab.name_of(dial("H")) == "Thermometer H, 20°, leaking"
+  expect tab.texts(css(".leaking .sum")) == ["20 = (10 + 40) ÷ 2"]
+  pencil(tab, "E", "30")
+  expect tab.count(css(".leaking")) == 0
+  expect tab.texts(css(".balanced .sum")) == ["20 = (10 + 30) ÷ 2"]
+}
