@@ -28,7 +28,8 @@ html, body { background: var(--sky) }
   box-shadow: 0 2px 6px #0000000d;
 }
 
-.panel h2 { font-size: 1.1rem }
+.panel > * { margin: 0 }
+.panel h2 { font: bold 1.05rem var(--font-heading) }
 
 @media (prefers-reduced-motion: reduce) {
   *, ::before, ::after { animation: none !important; transition: none !important }

@@ -1,18 +1,22 @@
 import site
+import widgets/tabs
 import ./keys
 import ./views/board { Board }
+import ./views/masthead { Masthead }
 import ./views/workbench { Workbench }
 
 const config = site.Config { base: "./" }
 
 view Page() {
   <div class="page" on.keydown={keys.press(event)}>
-    <header><h1>"The Shared Shower Pipes"</h1></header>
+    <Masthead/>
     <main>
-      <Board/>
-      <aside>
-        <Workbench/>
-      </aside>
+      <tabs.Panel id="buildings" class="table">
+        <Board/>
+        <aside>
+          <Workbench/>
+        </aside>
+      </tabs.Panel>
     </main>
   </div>
 }

@@ -1,5 +1,6 @@
 // The puzzle that's open, and what the player has done to it.
-import ./rules/building { Address }
+import router
+import ./rules/building { Address, parse_address }
 import ./rules/generator { puzzle_at }
 import ./rules/plumbing { Temperature, cold, hot }
 import ./rules/sheet { Sheet }
@@ -10,7 +11,9 @@ pub table Refusal | message: Str {
   out_of_range    | "A temperature is from 10° to 70°."
 }
 
-pub var address = Address {}
+live linked = parse_address(router.query("puzzle") else "")
+
+pub var address = @linked else Address {}
 pub var work = Sheet {}
 
 pub live puzzle = puzzle_at(@address)
@@ -26,6 +29,31 @@ pub live can_write = not @puzzle.has_thermometer(@selected)
 // Every temperature has two digits, so the first waits here for the second.
 pub var tens: Int? = none
 pub var refusal: Refusal? = none
+
+pub fn visit(to: Address) {
+  if to == @address { return }
+  open(to)
+  router.step("?puzzle={to.slug()}")
+}
+
+// The address bar always names the open puzzle, so that it can be shared, and Back and Forward
+// work.
+task follow_address_bar {
+  restart on @linked
+
+  if @linked is some(linked) {
+    if linked != @address { open(linked) }
+  } else {
+    router.replace("?puzzle={@address.slug()}")
+  }
+}
+
+fn open(to: Address) {
+  @address = to
+  @work = Sheet {}
+  @chosen = none
+  stop_typing()
+}
 
 pub fn select(at: Int) {
   @chosen = at

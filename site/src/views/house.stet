@@ -15,7 +15,9 @@ pub view House(address: Address) {
     <rect class="dado" x={wall} y={@floor - 70} width={@width - 2 * wall} height="70"/>
     <path class="walls" d="M{wall} {eaves}V{@floor}M{@width - wall} {eaves}V{@floor}"/>
     <rect class="floor" x="2" y={@floor} width={@width - 4} height="12" rx="5"/>
-    <path class="chimney" d="M{@width - 112} 56V16h-4v-8h36v8h-4V56z"/>
+    if address.building != :tower {
+      <path class="chimney" d="M{@width - 112} 56V11h-4v-8h36v8h-4V56z"/>
+    }
     <path class="roof" d={roof(address.building, @width)}/>
     <g class="sign" transform="translate({@width / 2} 41)">
       <rect x="-88" y="-13" width="176" height="26" rx="13"/>
@@ -30,7 +32,7 @@ fn roof(building: Building, width: Int) -> Text {
     :cottage => "Q30 14 {middle} 6Q{width - 30} 14 {right} {eaves}"
     :guesthouse => "L70 18H{middle - 50}L{middle} 4L{middle + 50} 18H{width - 70}L{right} {eaves}"
     :hotel => "L24 22H{middle - 110}Q{middle} -12 {middle + 110} 22H{width - 24}L{right} {eaves}"
-    :tower => "V8{"h44v14h22v-14".repeat(width / 66)}H{right}V{eaves}"
+    :tower => "V8{"h46v14h22v-14".repeat(width / 68)}H{right}V{eaves}"
   }
 
   "M4 {eaves}{outline}z"

@@ -1,0 +1,54 @@
+import test_tabs { BrowserTab, css, open_tab, role }
+import ./player { dial, figure, pencil }
+
+with test_tabs
+
+fn sign(tab: BrowserTab) -> Text { tab.texts(css(".sign text"))[0] }
+
+test "a link opens its own puzzle" {
+  tab = open_tab("/?puzzle=tower-3")
+  expect sign(tab) == "Tower No. 3"
+  expect tab.texts(css(".metered .letter")) == ["V", "Y"]
+  expect tab.texts(css(".metered .figure")) == ["22°", "65°"]
+  expect tab.texts(css(".inlet .letter")).join("") == "ABCDEKP"
+}
+
+test "a link that names no puzzle opens the first" {
+  tab = open_tab(each("/", "/?puzzle=igloo-3", "/?puzzle=hotel-0"))
+  expect sign(tab) == "Cottage No. 1" and tab.address() == "/?puzzle=cottage-1"
+}
+
+test "the tabs, the arrows and the number choose a puzzle, and Back returns" {
+  tab = open_tab("/")
+  expect tab.is_disabled("Previous number")
+  tab.click(role(:tab, "Hotel"))
+  tab.click("Next number")
+  expect sign(tab) == "Hotel No. 2"
+  tab.type("Puzzle No.", "40")
+  tab.press("enter")
+  tab.click("Previous number")
+  expect sign(tab) == "Hotel No. 39" and tab.address() == "/?puzzle=hotel-39"
+  tab.back()
+  tab.back()
+  expect sign(tab) == "Hotel No. 2" and tab.value("Puzzle No.") == "2"
+}
+
+test "a number that isn't a puzzle's changes nothing, and isn't written on the grid" {
+  tab = open_tab("/")
+  tab.click(dial("E"))
+  tab.press_in("Puzzle No.", "4")
+  tab.type("Puzzle No.", each("0", "10000", "soap", ""))
+  tab.press("enter")
+  expect sign(tab) == "Cottage No. 1" and figure(tab, "E") == "?"
+  tab.click(dial("F"))
+  expect tab.value("Puzzle No.") == "1"
+}
+
+test "a selection and half a number don't follow the player to a smaller building" {
+  tab = open_tab("/?puzzle=tower-3")
+  pencil(tab, "F", "50")
+  pencil(tab, "Y", "5")
+  tab.click(role(:tab, "Cottage"))
+  expect tab.texts(css("#selected")) == ["Thermometer H"]
+  expect tab.texts(css(".dial .figure")).join(" ") == "? ? ? ? ? ? ? 20° ? ? 55°"
+}
