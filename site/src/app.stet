@@ -1,5 +1,6 @@
 import site
 import widgets/tabs
+import widgets/tooltips
 import ./keys
 import ./views/board { Board }
 import ./views/masthead { Masthead }
@@ -18,5 +19,6 @@ view Page() {
         </aside>
       </tabs.Panel>
     </main>
+    <tooltips.Tooltips/>
   </div>
 }

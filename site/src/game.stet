@@ -1,8 +1,11 @@
 // The puzzle that's open, and what the player has done to it.
 import router
-import ./rules/building { Address, parse_address }
+import storage
+import extra/undo
+import ./rules/building { Address, Building, parse_address }
 import ./rules/generator { puzzle_at }
 import ./rules/plumbing { Temperature, cold, hot }
+import ./rules/progress { Progress }
 import ./rules/sheet { Sheet }
 
 pub table Refusal | message: Str {
@@ -11,11 +14,16 @@ pub table Refusal | message: Str {
   out_of_range    | "A temperature is from 10° to 70°."
 }
 
+pub var history = undo.History<Sheet>.new()
+
+// Once another tab has saved, Undo could erase that tab's work, so the history is dropped.
+live saved = storage.slot("shower-pipes", Progress {}, on.outside_change: @history.clear())
 live linked = parse_address(router.query("puzzle") else "")
 
-pub var address = @linked else Address {}
-pub var work = Sheet {}
+pub var address = @linked else @saved.value.last_visit()
 
+pub live work = @saved.value.sheet_at(@address)
+pub live is_untouched = @work == Sheet {}
 pub live puzzle = puzzle_at(@address)
 pub live grid = @work.grid(@puzzle)
 pub live verdicts = List.filled_by(@grid.size, at => sheet.verdict_at(@puzzle.nodes, @grid, at))
@@ -36,6 +44,8 @@ pub fn visit(to: Address) {
   router.step("?puzzle={to.slug()}")
 }
 
+pub fn visit_building(kind: Building) { visit(@saved.value.last_visit_to(kind)) }
+
 // The address bar always names the open puzzle, so that it can be shared, and Back and Forward
 // work.
 task follow_address_bar {
@@ -48,9 +58,16 @@ task follow_address_bar {
   }
 }
 
+task remember_visit {
+  restart on @address
+
+  here = @address
+  @saved.change(it => it.record_visit(here))
+}
+
 fn open(to: Address) {
   @address = to
-  @work = Sheet {}
+  @history.clear()
   @chosen = none
   stop_typing()
 }
@@ -75,7 +92,7 @@ pub fn type_digit(digit: Int) {
 pub fn write(number: Int) {
   @tens = none
   @refusal = refusal_of(number)
-  if @refusal is none { @work.marks[@selected] = number }
+  if @refusal is none { change(it => it.marks[@selected] = number) }
 }
 
 fn refusal_of(number: Int) -> Refusal? {
@@ -88,7 +105,7 @@ fn refusal_of(number: Int) -> Refusal? {
 
 // Takes back half a number if there is one, and otherwise the mark.
 pub fn erase() {
-  if @tens is none { _ = @work.marks.swap_remove(@selected) }
+  if @tens is none { change(it => it.marks.retain((at, _) => at != @selected)) }
   stop_typing()
 }
 
@@ -102,4 +119,31 @@ pub fn press(at: Int) {
     some(temperature) if temperature == cold => write(hot)
     some(_) => erase()
   }
+}
+
+pub fn start_over() { change(it => it = Sheet {}) }
+
+// Makes a change as one step that can be undone.
+fn change(make_change: fn(edit Sheet)) {
+  var next = copy @work
+  make_change(edit next)
+  if next == @work { return }
+  @history.record(@work)
+  save(next)
+}
+
+pub fn step_back() {
+  var next = copy @work
+  if @history.undo(edit next) { save(next) }
+}
+
+pub fn step_forward() {
+  var next = copy @work
+  if @history.redo(edit next) { save(next) }
+}
+
+fn save(next: Sheet) {
+  here = @address
+  @saved.change(it => it.keep(here, next))
+  stop_typing()
 }

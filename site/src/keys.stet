@@ -3,11 +3,13 @@ import ./game
 import ./rules/cursor { Direction }
 import ./rules/plumbing { cold, hot }
 
-pub type Order = make_cold | make_hot
+pub type Order = make_cold | make_hot | undo | redo
 
 pub const commands: List<Command<Order>> = [
   Command { id: :make_cold, label: "Cold, 10°", keys: "c" },
   Command { id: :make_hot, label: "Hot, 70°", keys: "h" },
+  Command { id: :undo, label: "Undo", keys: "mod+z" },
+  Command { id: :redo, label: "Redo", keys: "mod+shift+z" },
 ]
 
 var listener = shortcuts.Listener()
@@ -33,6 +35,8 @@ fn obey(order: Order) {
   match order {
     :make_cold => game.write(cold)
     :make_hot => game.write(hot)
+    :undo => game.step_back()
+    :redo => game.step_forward()
   }
 }
 

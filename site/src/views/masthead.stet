@@ -12,7 +12,7 @@ pub view Masthead() {
       aria-label="Building"
       items={Building.all}
       selected={game.address.building}
-      on.select={game.visit(Address { building: value })}
+      on.select={game.visit_building(value)}
     >
       view label(kind) {
         <span class="building">

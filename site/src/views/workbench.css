@@ -1,3 +1,6 @@
+header { display: flex; align-items: center; justify-content: space-between }
+h2 { margin: 0 }
+
 .sums { margin: 0; padding: 0; list-style: none }
 
 li {

@@ -4,11 +4,15 @@ import ../rules/plumbing { name_of }
 import ../rules/sums
 import ./dial
 import ./keypad { Keypad }
+import ./toolbar { Toolbar }
 
 // All that the player needs for the selected node: its keypad, and each sum that it's part of.
 pub view Workbench() {
   <section class="panel" aria-labelledby="selected">
-    <h2 id="selected">{dial.title_of(game.selected)}</h2>
+    <header>
+      <h2 id="selected">{dial.title_of(game.selected)}</h2>
+      <Toolbar/>
+    </header>
     <Keypad/>
     <ul class="sums" aria-label="Its sums">
       for at, node in game.puzzle.nodes key at {
