@@ -1,8 +1,10 @@
 import site
 import widgets/tabs
 import widgets/tooltips
+import ./game
 import ./keys
 import ./views/board { Board }
+import ./views/finale { Finale }
 import ./views/masthead { Masthead }
 import ./views/workbench { Workbench }
 
@@ -15,7 +17,10 @@ view Page() {
       <tabs.Panel id="buildings" class="table">
         <Board/>
         <aside>
-          <Workbench/>
+          <div role="status">
+            if game.is_finished { <Finale/> }
+          </div>
+          if not game.is_finished { <Workbench/> }
         </aside>
       </tabs.Panel>
     </main>

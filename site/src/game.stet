@@ -27,6 +27,8 @@ pub live is_untouched = @work == Sheet {}
 pub live puzzle = puzzle_at(@address)
 pub live grid = @work.grid(@puzzle)
 pub live verdicts = List.filled_by(@grid.size, at => sheet.verdict_at(@puzzle.nodes, @grid, at))
+pub live is_finished = sheet.is_finished(@puzzle, @grid)
+pub live solved_count = @saved.value.solved.size
 
 // Until the player chooses a node, the first thermometer is selected, since that's where to start.
 var chosen: Int? = none
@@ -83,6 +85,7 @@ pub fn stop_typing() {
 }
 
 pub fn type_digit(digit: Int) {
+  if @is_finished { return }
   if @tens is some(tens) { return write(10 * tens + digit) }
 
   @refusal = refusal_of(10 * digit)
@@ -121,12 +124,18 @@ pub fn press(at: Int) {
   }
 }
 
-pub fn start_over() { change(it => it = Sheet {}) }
+pub fn start_over() { record(Sheet {}) }
 
-// Makes a change as one step that can be undone.
+// A finished grid is locked, so that a stray key can't turn the water off.
 fn change(make_change: fn(edit Sheet)) {
+  if @is_finished { return }
   var next = copy @work
   make_change(edit next)
+  record(next)
+}
+
+// Saves a sheet as one step that can be undone.
+fn record(next: Sheet) {
   if next == @work { return }
   @history.record(@work)
   save(next)
@@ -146,4 +155,5 @@ fn save(next: Sheet) {
   here = @address
   @saved.change(it => it.keep(here, next))
   stop_typing()
+  if @is_finished { @saved.change(it => _ = it.solved.add(here.slug())) }
 }

@@ -21,3 +21,8 @@ pub fn pencil(tab: BrowserTab, letter: Str, digits: Str) {
   if tab.attribute(dial(letter), "aria-current") is none { tab.click(dial(letter)) }
   for digit in digits.chars { tab.press("{digit}") }
 }
+
+// Fills in all of Cottage No. 1 but K.
+pub fn nearly_finish(tab: BrowserTab) {
+  for mark in "A10 B70 C10 D70 E30 F50 G40 J60".words() { pencil(tab, mark[..1], mark[1..]) }
+}

@@ -5,6 +5,7 @@ import ./sheet { Sheet }
 
 pub data Progress {
   sheets: Map<Text, Sheet> = Map(),
+  solved: Set<Text> = Set(),
   // The puzzle that was last opened in each building, with the newest at the end.
   visits: List<Text> = [],
 }

@@ -22,6 +22,16 @@
 .scalded .flush { fill: #ff3a28; opacity: 0.3 }
 .scalded .person { animation: hop 2.2s calc(var(--turn) * -0.5s) infinite }
 
+.singing { --tone: #1c7a45 }
+.singing .flush { opacity: 0 }
+.singing .person { transform-origin: 0 150px; animation: sway 0.9s calc(var(--turn) * -0.2s) ease-in-out infinite alternate }
+
+.mixer { stroke: var(--ink) }
+.hot { fill: var(--hot) }
+.cold { fill: var(--cold) }
+.spray { stroke: #49b6ee; stroke-width: 2.8; stroke-linecap: round; stroke-dasharray: 8 7; animation: pour 0.25s linear infinite }
+.bubbles { fill: #fff8; stroke: #6dbbe0; animation: rise 2.4s calc(var(--turn) * -0.6s) linear infinite }
+
 .steam {
   fill: none;
   stroke: light-dark(#b98f88, #e8d5d2);
@@ -34,6 +44,15 @@
   3%, 9%, 15%, 21%, 27% { translate: -1.3px }
   6%, 12%, 18%, 24%, 30% { translate: 1.3px }
   33% { translate: 0 }
+}
+
+@keyframes sway {
+  from { rotate: -5deg }
+  to { rotate: 5deg }
+}
+
+@keyframes pour {
+  to { stroke-dashoffset: -15 }
 }
 
 @keyframes hop {

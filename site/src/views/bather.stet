@@ -3,6 +3,7 @@ import ../rules/plumbing { comfortable }
 pub table Mood | cry: Str | caption: Str {
   shivering    | "Brr!"   | "under 40°"
   scalded      | "Ow!"    | "over 40°"
+  singing      | "Ahh!"   | "just right"
 }
 
 pub fn mood_at(temperature: Int) -> Mood {
@@ -23,6 +24,12 @@ pub view Bather(turn: Int, mood: Mood) {
 
   <g class={mood.name} style.--turn={turn % 5}>
     <path class="chrome" d="M-4 0V42Q-17 44 -19 55H19Q17 44 4 42V0z"/>
+    if mood == :singing {
+      <path
+        class="spray"
+        d="M-16 57L-42 147M-10 59L-29 147M-4 57L-12 147M4 60L12 147M10 57L29 147M16 59L42 147"
+      />
+    }
     <g class="person">
       <g class="skin" fill={@guest.skin}><Figure mood={mood}/></g>
       <g class="flush"><Figure mood={mood}/></g>
@@ -73,6 +80,10 @@ view Face(mood: Mood) {
         <path d="M-13 100l8 4l-8 3M13 100l-8 4l8 3"/>
         <ellipse class="mouth" cy="117" rx="5" ry="6"/>
       }
+      :singing => {
+        <path d="M-13 105q4 -6 9 0M13 105q-4 -6 -9 0"/>
+        <path class="mouth" d="M-8 113h16a8 9 0 0 1 -16 0z"/>
+      }
     }
   </g>
 }
@@ -84,6 +95,15 @@ view Weather(mood: Mood) {
       d="M-17 56l3 13l4 -13l3 7l3 -7l4 10l3 -10l3 6l3 -6l4 15l4 -15z"
     />
     :scalded => <path class="steam" d="M-42 92q-6 -7 0 -14t0 -14M-31 84q-6 -7 0 -14t0 -14"/>
+    :singing => {
+      <path class="mixer hot" d="M0 39a7 7 0 0 0 0 14z"/>
+      <path class="mixer cold" d="M0 39a7 7 0 0 1 0 14z"/>
+      <g class="bubbles">
+        <circle cx="-44" cy="88" r="6"/>
+        <circle cx="-35" cy="70" r="4"/>
+        <circle cx="50" cy="95" r="3.5"/>
+      </g>
+    }
   }
 }
 

@@ -1,10 +1,23 @@
 import ../game
 import ../rules/plumbing { name_of }
-import ./bather { Bather }
+import ./bather { Bather, Mood }
 import ./dial { Dial }
 import ./house { House }
 import ./layout { center }
 import ./pipes { Mains, PipeRun, Supply }
+
+// How many rows the water has run down, since the grid was finished.
+var wet_rows = 0
+
+task run_water {
+  restart on game.is_finished, game.address
+
+  @wet_rows = 0
+  while game.is_finished and @wet_rows < game.address.building.rows {
+    await sleep(400ms)
+    @wet_rows += 1
+  }
+}
 
 pub view Board() {
   live width = layout.width(game.address.building)
@@ -30,7 +43,8 @@ pub view Board() {
               to={center(node)}
               width={pipe.width}
               water={game.grid[pipe.from]}
-              is_lit={at == game.selected}
+              is_lit={at == game.selected and not game.is_finished}
+              is_running={@nodes[pipe.from].row < @wet_rows}
             />
           }
         }
@@ -43,7 +57,8 @@ pub view Board() {
 
 view Shower(at: Int) {
   live place = center(game.puzzle.nodes[at])
-  live mood = bather.mood_at(game.puzzle.solution[at])
+  live is_running = game.puzzle.nodes[at].row < @wet_rows
+  live mood = if @is_running { Mood.singing } else { bather.mood_at(game.puzzle.solution[at]) }
 
   <g
     class="shower"

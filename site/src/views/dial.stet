@@ -9,7 +9,7 @@ pub view Dial(at: Int) {
   live shown = game.grid[at]
   live place = layout.center(@node)
   live is_metered = game.puzzle.has_thermometer(at)
-  live is_selected = game.selected == at
+  live is_selected = game.selected == at and not game.is_finished
   live is_leaking = game.verdicts[at] == :leaking
   live reading = @shown.map(it => "{it}°") else "empty"
 

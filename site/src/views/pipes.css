@@ -14,3 +14,15 @@
 .hot { stroke: var(--hot) }
 .cold { stroke: var(--cold) }
 .shut { opacity: 0.15 }
+
+.current {
+  stroke: #fffc;
+  stroke-width: calc(var(--bore) * 0.3 + 2px);
+  stroke-linecap: round;
+  stroke-dasharray: 3 13;
+  animation: run 0.4s linear infinite;
+}
+
+@keyframes run {
+  to { stroke-dashoffset: -16 }
+}

@@ -5,7 +5,14 @@ const hot_main = eaves + 16
 const cold_main = eaves + 30
 
 // A pipe takes the color of the water that's pencilled in at its top.
-pub view PipeRun(from: Point, to: Point, width: Width, water: Int?, is_lit: Bool) {
+pub view PipeRun(
+  from: Point,
+  to: Point,
+  width: Width,
+  water: Int?,
+  is_lit: Bool,
+  is_running: Bool,
+) {
   live line = "M{from.x} {from.y}L{to.x} {to.y}"
 
   <g class="pipe pipe-{width.name}">
@@ -17,6 +24,7 @@ pub view PipeRun(from: Point, to: Point, width: Width, water: Int?, is_lit: Bool
     } else {
       <path class="bore dry" d={@line}/>
     }
+    if is_running { <path class="current" d={@line}/> }
     if width == :wide {
       <g class="collar" transform="translate({(from.x + to.x) / 2} {(from.y + to.y) / 2})">
         <circle r="11.5"/>
