@@ -49,7 +49,7 @@ pub fn next_round(equations: [Equation], spans: [Span]) -> List<Span> {
   next
 }
 
-spec fn all_hold(equations: [Equation], temperatures: [Int]) -> Bool {
+pub spec fn all_hold(equations: [Equation], temperatures: [Int]) -> Bool {
   every equation in equations { holds(equation, temperatures) }
 }
 

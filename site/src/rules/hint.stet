@@ -1,0 +1,119 @@
+// Finds a short chain of reasoning that settles one more node.
+import ./equation { Equation, Reason, allows, equations_of }
+import ./puzzle { Puzzle }
+import ./solver { all_hold, first_spans, next_round }
+import ./span { Span, within }
+
+// `before` is what was known of every node, and `after` is what's then known of the target.
+pub data Step { equation: Equation, reason: Reason, before: List<Span>, after: Span }
+
+pub fn Step.target(self) -> Int { @equation.target.at }
+
+pub type Hint = mistake(at: Int) | chain(steps: List<Step>)
+
+// A move names its equation by position, so a search can only propose the building's own.
+data Move { equation: Int, reason: Reason, effort: Int }
+
+pub fn hint_for(puzzle: Puzzle, grid: [Int?]) -> Hint? {
+  require grid.size == puzzle.nodes.size
+
+  // A hint only calls a mark a mistake if it is one.
+  claim if result is some(:mistake(at)) { grid[at] is some(mark) and mark != puzzle.solution[at] }
+
+  // No step of a hint ever rules out the true temperature.
+  claim if result is some(:chain(steps)) {
+    every step in steps { is_true(step, puzzle.solution) }
+  }
+
+  for at, shown in grid {
+    if shown is some(mark) and mark != puzzle.solution[at] { return :mistake(at) }
+  }
+
+  equations = equations_of(puzzle.nodes)
+  spans = first_spans(puzzle.nodes, grid)
+  moves = try easiest_chain(equations, spans, puzzle.reach)
+  :chain(steps_of(moves, equations, spans))
+}
+
+spec fn is_true(step: Step, temperatures: [Int]) -> Bool {
+  temperatures.get(step.target()) is some(truth) and within(step.after, truth)
+}
+
+fn steps_of(moves: [Move], equations: [Equation], first: [Span]) -> List<Step> {
+  claim every temperatures: List<Int> {
+    if all_hold(equations, temperatures) and allows(first, temperatures) {
+      every step in result { is_true(step, temperatures) }
+    }
+  }
+
+  var steps = List<Step>(), spans: List<Span> = first
+  for move in moves {
+    invariant every temperatures: List<Int> {
+      if all_hold(equations, temperatures) and allows(first, temperatures) {
+        allows(spans, temperatures) and every step in steps { is_true(step, temperatures) }
+      }
+    }
+
+    equation = equations[move.equation]
+    after = equation.narrow(move.reason, spans, spans[equation.target.at])
+    steps.push(Step { equation, reason: move.reason, before: spans, after })
+    spans[equation.target.at] = after
+  }
+
+  steps
+}
+
+// Gathers every useful move, a round at a time, until some node is settled. Most of those moves
+// will have had nothing to do with it, so they're then trimmed away.
+fn easiest_chain(equations: [Equation], first: [Span], reach: Int) -> List<Move>? {
+  var moves = List<Move>(), spans: List<Span> = first, chains = List<List<Move>>()
+  for _ in 0..reach {
+    moves.append(useful_moves(equations, spans))
+    spans = next_round(equations, spans)
+    for at, known in spans {
+      if known.is_exact() and not first[at].is_exact() {
+        chains.push(trimmed(moves, at, equations, first))
+      }
+    }
+
+    if not chains.is_empty() { break }
+  }
+
+  chains.min_by(chain => chain.sum(move => move.effort))
+}
+
+// The moves that would narrow something, with the easiest first.
+fn useful_moves(equations: [Equation], spans: [Span]) -> List<Move> {
+  var moves = List<Move>()
+  for place, equation in equations {
+    target = spans[equation.target.at]
+    unknowns = equation.rest.count(term => not spans[term.at].is_exact())
+    for reason in Reason.all {
+      if equation.narrow(reason, spans, target) == target { continue }
+      effort = 2 * unknowns + if reason == :range { 2 } else { 3 }
+      moves.push(Move { equation: place, reason, effort })
+    }
+  }
+
+  moves.sorted_by(move => move.effort)
+}
+
+fn trimmed(moves: [Move], goal: Int, equations: [Equation], first: [Span]) -> List<Move> {
+  var kept: List<Move> = moves
+  for place in reverse 0..moves.size {
+    move = kept.remove(place)
+    if not settles(kept, goal, equations, first) { kept.insert(place, move) }
+  }
+
+  kept
+}
+
+fn settles(moves: [Move], goal: Int, equations: [Equation], first: [Span]) -> Bool {
+  var spans: List<Span> = first
+  for move in moves {
+    equation = equations[move.equation]
+    spans[equation.target.at] = equation.narrow(move.reason, spans, spans[equation.target.at])
+  }
+
+  spans[goal].is_exact()
+}
