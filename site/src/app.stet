@@ -1,8 +1,10 @@
 import site
 import widgets/tabs
 import widgets/tooltips
+import ./coach
 import ./game
 import ./keys
+import ./views/advice { Advice }
 import ./views/board { Board }
 import ./views/finale { Finale }
 import ./views/masthead { Masthead }
@@ -17,10 +19,11 @@ view Page() {
       <tabs.Panel id="buildings" class="table">
         <Board/>
         <aside>
-          <div role="status">
+          if not game.is_finished { <Workbench/> }
+          <div class="news" role="status">
+            if coach.advice is some(advice) { <Advice advice={advice}/> }
             if game.is_finished { <Finale/> }
           </div>
-          if not game.is_finished { <Workbench/> }
         </aside>
       </tabs.Panel>
     </main>

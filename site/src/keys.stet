@@ -1,13 +1,15 @@
 import widgets/shortcuts { Command }
+import ./coach
 import ./game
 import ./rules/cursor { Direction }
 import ./rules/plumbing { cold, hot }
 
-pub type Order = make_cold | make_hot | undo | redo
+pub type Order = make_cold | make_hot | hint | undo | redo
 
 pub const commands: List<Command<Order>> = [
   Command { id: :make_cold, label: "Cold, 10°", keys: "c" },
   Command { id: :make_hot, label: "Hot, 70°", keys: "h" },
+  Command { id: :hint, label: "A hint, or its next step", keys: "?" },
   Command { id: :undo, label: "Undo", keys: "mod+z" },
   Command { id: :redo, label: "Redo", keys: "mod+shift+z" },
 ]
@@ -24,7 +26,7 @@ pub fn press(event: KeyEvent) {
     "ArrowLeft" => move(:left)
     "ArrowRight" => move(:right)
     "Backspace" | "Delete" => game.erase()
-    "Escape" => game.stop_typing()
+    "Escape" => if game.tens is none { coach.close() } else { game.stop_typing() }
     else => game.type_digit(event.key.to_int() else return)
   }
 
@@ -35,6 +37,7 @@ fn obey(order: Order) {
   match order {
     :make_cold => game.write(cold)
     :make_hot => game.write(hot)
+    :hint => coach.ask()
     :undo => game.step_back()
     :redo => game.step_forward()
   }

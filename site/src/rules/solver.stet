@@ -73,7 +73,7 @@ fn settle_more(nodes: [Node], equations: [Equation], known: [Int?], reach: Int) 
     if spans.count(it => it.is_exact()) > known_count(known) { break }
   }
 
-  spans.map(it => if it.is_exact() { some(it.low) } else { none })
+  spans.map(it => it.value())
 }
 
 pub fn known_count(known: [Int?]) -> Int { known.count(it => it is not none) }

@@ -22,6 +22,10 @@ pub fn between(low: Int, high: Int) -> Span { Span { low, high, step: 1 } }
 
 pub fn Span.is_exact(self) -> Bool { @low == @high }
 
+pub fn Span.value(self) -> Int? {
+  if @is_exact() { @low } else { none }
+}
+
 pub fn Span.is_in_range(self, n: Int) -> Bool { @low <= n <= @high }
 
 pub fn Span.is_in_step(self, n: Int) -> Bool {

@@ -8,6 +8,7 @@ pub fn average_text(nodes: [Node], grid: [Int?], at: Int) -> Text {
   "{symbol(grid, at)} = ({sum_text(average.rest, grid)}) ÷ {average.target.times}"
 }
 
+// The first term's sign is left to the caller.
 pub fn sum_text(terms: [Term], grid: [Int?]) -> Text {
   var text = ""
   for place, term in terms {

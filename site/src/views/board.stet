@@ -1,3 +1,4 @@
+import ../coach
 import ../game
 import ../rules/plumbing { name_of }
 import ./bather { Bather, Mood }
@@ -43,7 +44,7 @@ pub view Board() {
               to={center(node)}
               width={pipe.width}
               water={game.grid[pipe.from]}
-              is_lit={at == game.selected and not game.is_finished}
+              is_lit={at == (coach.junction else game.selected) and not game.is_finished}
               is_running={@nodes[pipe.from].row < @wet_rows}
             />
           }

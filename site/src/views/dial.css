@@ -61,3 +61,19 @@
   60% { opacity: 1 }
   to { translate: 0 0.6em; opacity: 0 }
 }
+
+.tag {
+  position: absolute;
+  z-index: 1;
+  top: 78%;
+  left: 50%;
+  translate: -50%;
+  padding: 0.2em 0.45em;
+  border: 1px solid #6b3d22;
+  border-radius: 0.5em;
+  color: var(--ink);
+  font-size: max(10px, 0.65em);
+  white-space: nowrap;
+}
+
+.finding { background: #ffe169 }

@@ -1,5 +1,7 @@
 import icons { Icon }
+import ../coach
 import ../game
+import ../rules/explain
 import ../rules/plumbing { hot, name_of }
 import ./layout
 
@@ -45,6 +47,9 @@ pub view Dial(at: Int) {
       <span class="gauge"><Icon name={icons.thermometer}/></span>
     }
     if @is_leaking { <span class="drip"><Icon name={icons.droplets}/></span> }
+    if coach.finding_at(at) is some(finding) {
+      <span class="tag finding">{explain.shorthand(finding)}</span>
+    }
   </button>
 }
 

@@ -1,4 +1,5 @@
 import icons { Icon }
+import ../coach
 import ../game
 
 pub view Toolbar() {
@@ -30,5 +31,6 @@ pub view Toolbar() {
     >
       <Icon name={icons.trash_2}/>
     </button>
+    <button id="hint" on.click={coach.ask()}><Icon name={icons.lightbulb}/>"Hint"</button>
   </div>
 }

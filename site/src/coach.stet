@@ -1,0 +1,55 @@
+// The hint that's open, and how much of it the player has asked to see.
+import ./game
+import ./rules/hint { Hint, Step, hint_for }
+import ./rules/span { Span }
+
+var is_open = false
+pub var steps_shown = 0
+
+pub live advice: Hint? = if @is_open { hint_for(game.puzzle, game.grid) } else { none }
+live steps: List<Step> = if @advice is some(:chain(chain)) { chain } else { [] }
+
+// The junction that the hint is talking about.
+pub live junction = @steps.get(max(@steps_shown - 1, 0))?.equation.junction
+
+// What the steps so far have found out about a node.
+pub fn finding_at(at: Int) -> Span? {
+  @steps[..min(@steps_shown, @steps.size)].last_where(step => step.target() == at)?.after
+}
+
+// Asking again shows more of the same hint.
+pub fn ask() {
+  if @is_open { @steps_shown = min(@steps_shown + 1, @steps.size) }
+  @is_open = true
+  match @advice {
+    some(:mistake(at)) => game.select(at)
+    some(:chain(chain)) => game.select(chain[chain.size - 1].target())
+    none => close()
+  }
+}
+
+pub fn follow() {
+  match @advice else return {
+    :mistake(at) => {
+      game.select(at)
+      game.erase()
+    }
+    :chain(chain) => {
+      last = chain[chain.size - 1]
+      game.select(last.target())
+      game.write(last.after.low)
+    }
+  }
+}
+
+pub fn close() {
+  @is_open = false
+  @steps_shown = 0
+}
+
+// A hint is about one grid, so it goes when that changes.
+task close_when_stale {
+  restart on game.address, game.grid
+
+  close()
+}

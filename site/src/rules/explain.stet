@@ -1,0 +1,133 @@
+// Puts a step of a hint into words.
+import ./equation { Term }
+import ./hint { Step }
+import ./plumbing { Node, cold, hot, name_of }
+import ./span { Span }
+import ./sums
+
+pub table Method | title: Str {
+  averaging      | "Averaging"
+  working_back   | "Working back"
+  range          | "Range"
+  divisibility   | "Divisibility"
+}
+
+pub fn method_of(step: Step) -> Method {
+  if unknown_terms(step).is_empty() {
+    return if step.target() == step.equation.junction { :averaging } else { :working_back }
+  }
+
+  if step.reason == :range { :range } else { :divisibility }
+}
+
+// The junction's average, and then the same sum with the target on its own.
+pub fn working(step: Step, nodes: [Node]) -> List<Text> {
+  average = sums.average_text(nodes, known(step), step.equation.junction)
+  if method_of(step) == :averaging {
+    [average]
+  } else {
+    [average, "{left_side(step)} = {right_side(step)}"]
+  }
+}
+
+pub fn argument(step: Step) -> Text? {
+  (total, before) = (step.equation.total(step.before), step.before[step.target()])
+  times = step.equation.target.times
+  finding = match method_of(step) {
+    :averaging | :working_back => return none
+    :divisibility if is_worth_listing(total, step.after.times(times)) =>
+      listed(total.values().map(it => "{it}"), " or ")
+    :divisibility => remainder_text(total)
+    :range if total.low <= times * before.low => "at most {total.high}"
+    :range if total.high >= times * before.high => "at least {total.low}"
+    :range => "from {total.low} to {total.high}"
+  }
+
+  premises = unknown_terms(step).map(term => premise(step, term.at))
+  "{listed(premises, ", and ")}, so {left_side(step)} is {finding}."
+}
+
+// A short list is plainer than a remainder. But a list also gives a range, so it's only used if
+// that wouldn't rule out more than the step does.
+fn is_worth_listing(total: Span, kept: Span) -> Bool {
+  total.values().size <= 4 and 0 < total.low <= kept.low and kept.high <= total.high
+}
+
+fn premise(step: Step, at: Int) -> Text {
+  is_just_whole = step.reason == :divisibility and step.before[at].step == 1
+  "{name_of(at)} is {if is_just_whole { "a whole number" } else { describe(step.before[at]) }}"
+}
+
+pub fn conclusion(step: Step, nodes: [Node]) -> Text {
+  (name, before) = (name_of(step.target()), step.before[step.target()])
+  is_inlet = nodes[step.target()].is_inlet()
+  outcome = if is_inlet {
+    "runs {if step.after.low == hot { "hot" } else { "cold" }}"
+  } else {
+    "must be {describe(step.after)}"
+  }
+
+  if unknown_terms(step).is_empty() or before == span.between(cold, hot) {
+    return "{name} {outcome}."
+  }
+
+  if is_inlet {
+    return "An inlet is {describe(before)}, so {name} {outcome}."
+  }
+
+  "We knew that {name} is {describe(before)}, so it {outcome}."
+}
+
+fn known(step: Step) -> List<Int?> { step.before.map(it => it.value()) }
+
+fn unknown_terms(step: Step) -> List<Term> {
+  step.equation.rest.filter(term => not step.before[term.at].is_exact())
+}
+
+fn left_side(step: Step) -> Text { sums.sum_text([step.equation.target], known(step)) }
+
+// The numbers that are known are added up into one, which goes wherever it needs no minus in front.
+fn right_side(step: Step) -> Text {
+  constant = step.equation.rest.sum(term => term.times * (step.before[term.at].value() else 0))
+  unknowns = unknown_terms(step)
+  first = unknowns.first() else return "{constant}"
+  letters = sums.sum_text(unknowns, known(step))
+  if first.times < 0 { return "{constant} − {letters}" }
+  if constant == 0 { return letters }
+
+  "{letters} {if constant < 0 { "−" } else { "+" }} {constant.abs()}"
+}
+
+fn describe(options: Span) -> Text {
+  values = options.values()
+  if values.size <= 5 { return listed(values.map(it => "{it}°"), " or ") }
+
+  range = "from {options.low}° to {options.high}°"
+  if options.step == 1 { range } else { "{range} in steps of {options.step}" }
+}
+
+// A few characters, to fit beside a dial.
+pub fn shorthand(options: Span) -> Text {
+  values = options.values()
+  if values.size <= 4 { return values.map(it => "{it}").join(" ") }
+
+  if options.step == 1 {
+    "{values[0]}–{options.high}"
+  } else {
+    "{values[0]} {values[1]} … {options.high}"
+  }
+}
+
+fn remainder_text(total: Span) -> Text {
+  match (total.step, total.low.floor_mod(total.step)) {
+    (2, 0) => "even"
+    (2, _) => "odd"
+    (divisor, 0) => "a multiple of {divisor}"
+    (divisor, remainder) => "{remainder} more than a multiple of {divisor}"
+  }
+}
+
+fn listed(items: [Text], before_last: Str) -> Text {
+  last = items.size - 1
+  if last == 0 { items[0] } else { "{items[..last].join(", ")}{before_last}{items[last]}" }
+}

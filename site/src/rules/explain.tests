@@ -1,0 +1,67 @@
+import ./equation { Reason, equations_of }
+import ./samples { hut }
+import ./span { between, either, exactly }
+
+const inlet = either(10, 70)
+const anything = between(10, 70)
+
+// All the words for one step in the hut. `letters` names the target, and then the junction.
+fn told(letters: Str, reason: Reason, before: [Span]) -> List<Text> {
+  found = equations_of(hut())
+    .first_where(it => "{name_of(it.target.at)}{name_of(it.junction)}" == letters)
+  equation = found else panic("no pipe joins them")
+  step = Step {
+    equation,
+    reason,
+    before,
+    after: equation.narrow(reason, before, before[equation.target.at]),
+  }
+
+  var words: List<Text> = [method_of(step).title]
+  words.append(working(step, hut()))
+  if argument(step) is some(text) { words.push(text) }
+  words + [conclusion(step, hut())]
+}
+
+expect told("EE", :range, [inlet, exactly(10), exactly(70), anything, anything, anything])
+  == ["Averaging", "E = (2×10 + 70) ÷ 3", "E must be 30°."]
+
+expect told("BE", :range, [inlet, inlet, exactly(70), anything, exactly(30), anything])
+  == ["Working back", "30 = (2×B + 70) ÷ 3", "2×B = 20", "B runs cold."]
+
+expect told("BE", :range, [inlet, inlet, inlet, anything, exactly(50), anything]) == [
+  "Range",
+  "50 = (2×B + C) ÷ 3",
+  "2×B = 150 − C",
+  "C is 10° or 70°, so 2×B is at least 80.",
+  "An inlet is 10° or 70°, so B runs hot.",
+]
+
+expect told("EF", :range, [inlet, inlet, inlet, anything, anything, exactly(35)])[2..]
+  == ["E = 70 − D", "D is from 10° to 70°, so E is at most 60.", "E must be from 10° to 60°."]
+
+expect told("DF", :range, [inlet, inlet, inlet, anything, exactly(30), between(25, 35)])[2..]
+  == ["D = 2×F − 30", "F is from 25° to 35°, so D is from 20 to 40.", "D must be from 20° to 40°."]
+
+expect told("DD", :divisibility, [inlet, inlet, inlet, anything, anything, anything]) == [
+  "Divisibility",
+  "D = (A + B) ÷ 2",
+  "2×D = A + B",
+  "A is 10° or 70°, and B is 10° or 70°, so 2×D is 20, 80 or 140.",
+  "D must be 10°, 40° or 70°.",
+]
+
+expect told("DF", :divisibility, [inlet, inlet, inlet, between(39, 41), exactly(30), anything])[3..]
+  == ["F is a whole number, so D is even.", "We knew that D is 39°, 40° or 41°, so it must be 40°."]
+
+expect told("DF", :divisibility, [inlet, inlet, inlet, anything, either(30, 39), exactly(35)])[3..]
+  == [
+    "E is 30° or 39°, so D is 4 more than a multiple of 9.",
+    "D must be from 13° to 67° in steps of 9.",
+  ]
+
+expect remainder_text(between(-3, 9).times(2).plus(exactly(1))) == "odd"
+expect remainder_text(between(-3, 9).times(3)) == "a multiple of 3"
+
+expect shorthand(inlet) == "10 70" and shorthand(between(20, 40)) == "20–40"
+expect shorthand(between(2, 14).times(5)) == "10 15 … 70"

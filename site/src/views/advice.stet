@@ -1,0 +1,72 @@
+import icons { Icon }
+import ../coach
+import ../game
+import ../rules/explain
+import ../rules/hint { Hint, Step }
+import ../rules/plumbing { name_of }
+
+pub view Advice(advice: Hint) {
+  <section class="panel advice" aria-label="The hint">
+    match advice {
+      :mistake(at) => <Mistake at={at}/>
+      :chain(steps) => <Chain steps={steps}/>
+    }
+    <button
+      class="ghost icon close"
+      aria-label="Close the hint"
+      on.click={
+        coach.close()
+        Window.focus("hint")
+      }
+    >
+      <Icon name={icons.x}/>
+    </button>
+  </section>
+}
+
+fn follow() {
+  coach.follow()
+  if not game.is_finished { Window.focus("hint") }
+}
+
+view Mistake(at: Int) {
+  <h2>"Something's wrong"</h2>
+  <p>"The temperature that you've pencilled in at {name_of(at)} can't fit the thermometers."</p>
+  <button class="primary" on.click={follow()}>"Rub it out"</button>
+}
+
+view Chain(steps: [Step]) {
+  live last = steps[steps.size - 1]
+  live is_told = coach.steps_shown >= steps.size
+
+  if steps.get(coach.steps_shown - 1) is some(step) {
+    <h2>
+      {explain.method_of(step).title}
+      if steps.size > 1 { <small>" step {coach.steps_shown} of {steps.size}"</small> }
+    </h2>
+    <Explanation step={step}/>
+  } else {
+    <h2>"You can work out {name_of(@last.target())}"</h2>
+    <p>
+      "Start with the pipes that meet at {name_of(steps[0].equation.junction)}. "
+      "It takes {steps.size.with_noun("step", "steps")}."
+    </p>
+  }
+  <button class="primary" on.click={if @is_told { follow() } else { coach.ask() }}>
+    if @is_told {
+      "Pencil in {@last.after.low}°"
+    } else if coach.steps_shown == 0 {
+      "Show me how"
+    } else {
+      "Next step"
+    }
+  </button>
+}
+
+view Explanation(step: Step) {
+  <div class="working">
+    for place, line in explain.working(step, game.puzzle.nodes) key place { <div>{line}</div> }
+  </div>
+  if explain.argument(step) is some(argument) { <p>{argument}</p> }
+  <p><strong>{explain.conclusion(step, game.puzzle.nodes)}</strong></p>
+}
