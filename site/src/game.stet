@@ -35,10 +35,12 @@ var chosen: Int? = none
 pub live selected = @chosen else @puzzle.thermometers.find_where(it => it is not none) else 0
 pub live is_on_inlet = @puzzle.nodes[@selected].is_inlet()
 pub live can_write = not @puzzle.has_thermometer(@selected)
+pub live can_jot = not @is_on_inlet and @grid[@selected] is none
 
 // Every temperature has two digits, so the first waits here for the second.
 pub var tens: Int? = none
 pub var refusal: Refusal? = none
+var is_jotting = false
 
 pub fn visit(to: Address) {
   if to == @address { return }
@@ -82,6 +84,7 @@ pub fn select(at: Int) {
 pub fn stop_typing() {
   @tens = none
   @refusal = none
+  @is_jotting = false
 }
 
 pub fn type_digit(digit: Int) {
@@ -106,9 +109,16 @@ fn refusal_of(number: Int) -> Refusal? {
   none
 }
 
-// Takes back half a number if there is one, and otherwise the mark.
+// Takes back whatever the dial is showing: half a number, or else its mark, or else its note.
 pub fn erase() {
-  if @tens is none { change(it => it.marks.retain((at, _) => at != @selected)) }
+  if @tens is not none { return stop_typing() }
+
+  if @work.marks.has(@selected) {
+    change(it => _ = it.marks.swap_remove(@selected))
+  } else {
+    change(it => _ = it.notes.swap_remove(@selected))
+  }
+
   stop_typing()
 }
 
@@ -122,6 +132,14 @@ pub fn press(at: Int) {
     some(temperature) if temperature == cold => write(hot)
     some(_) => erase()
   }
+}
+
+// A run of typing in one note is undone as a whole.
+pub fn jot(note: Str) {
+  var next = copy @work
+  if note.is_empty() { _ = next.notes.swap_remove(@selected) } else { next.notes[@selected] = note }
+  if @is_jotting { save(next) } else { record(next) }
+  @is_jotting = true
 }
 
 pub fn start_over() { record(Sheet {}) }

@@ -4,11 +4,12 @@ import ./game
 import ./rules/cursor { Direction }
 import ./rules/plumbing { cold, hot }
 
-pub type Order = make_cold | make_hot | hint | undo | redo
+pub type Order = make_cold | make_hot | note | hint | undo | redo
 
 pub const commands: List<Command<Order>> = [
   Command { id: :make_cold, label: "Cold, 10°", keys: "c" },
   Command { id: :make_hot, label: "Hot, 70°", keys: "h" },
+  Command { id: :note, label: "Write a note", keys: "n" },
   Command { id: :hint, label: "A hint, or its next step", keys: "?" },
   Command { id: :undo, label: "Undo", keys: "mod+z" },
   Command { id: :redo, label: "Redo", keys: "mod+shift+z" },
@@ -37,6 +38,7 @@ fn obey(order: Order) {
   match order {
     :make_cold => game.write(cold)
     :make_hot => game.write(hot)
+    :note => if game.can_jot { Window.focus("note") }
     :hint => coach.ask()
     :undo => game.step_back()
     :redo => game.step_forward()

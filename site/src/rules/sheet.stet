@@ -3,7 +3,8 @@ import json { Json }
 import ./plumbing { Node, Temperature, is_balanced }
 import ./puzzle { Puzzle, has_one_solution }
 
-pub data Sheet { marks: Map<Int, Temperature> = Map() }
+// Notes are the player's own jottings, and are never judged.
+pub data Sheet { marks: Map<Int, Temperature> = Map(), notes: Map<Int, Text> = Map() }
 Sheet is Json
 
 // What the grid shows at each node. A pencil mark never covers a thermometer.

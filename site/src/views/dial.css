@@ -51,6 +51,7 @@
 .dial::before { content: ""; position: absolute; inset: -0.4em }
 
 .dial:hover { scale: 1.05 }
+.dial:focus-visible { outline: 1px dotted var(--foreground) }
 .dial[aria-current] { outline: 0.2em solid light-dark(#0f766e, #5eead4); outline-offset: 0.18em }
 
 .leaking { border-color: #e0301e; border-style: dashed }
@@ -62,18 +63,20 @@
   to { translate: 0 0.6em; opacity: 0 }
 }
 
+.unknown:has(+ .tag) { opacity: 0 }
+
 .tag {
   position: absolute;
-  z-index: 1;
-  top: 78%;
+  top: 50%;
   left: 50%;
-  translate: -50%;
-  padding: 0.2em 0.45em;
-  border: 1px solid #6b3d22;
-  border-radius: 0.5em;
-  color: var(--ink);
-  font-size: max(10px, 0.65em);
-  white-space: nowrap;
+  translate: -50% -50%;
+  width: 3.3em;
+  font-size: max(9px, 0.68em);
+  line-height: 1.05;
+  text-align: center;
+  white-space: normal;
+  overflow-wrap: anywhere;
 }
 
-.finding { background: #ffe169 }
+.note { color: #55505c; font-style: italic }
+.dial:has(.finding) { background: #ffe169 }

@@ -42,14 +42,16 @@ pub view Dial(at: Int) {
       }
     } else {
       <span class="figure unknown">"?"</span>
+      if coach.finding_at(at) is some(finding) {
+        <span class="tag finding">{explain.shorthand(finding)}</span>
+      } else if game.work.notes.get(at) is some(note) {
+        <span class="tag note">{note}</span>
+      }
     }
     if @is_metered {
       <span class="gauge"><Icon name={icons.thermometer}/></span>
     }
     if @is_leaking { <span class="drip"><Icon name={icons.droplets}/></span> }
-    if coach.finding_at(at) is some(finding) {
-      <span class="tag finding">{explain.shorthand(finding)}</span>
-    }
   </button>
 }
 

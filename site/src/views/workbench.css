@@ -13,6 +13,8 @@ li {
   border-top: 1px dashed var(--border);
 }
 
+label { grid-template-columns: 4.5rem minmax(0, 1fr); align-items: center; gap: 0.375rem }
+
 small { color: var(--muted-foreground) }
 .sum { font-size: 1rem; font-weight: bold }
 .leaking .sum { color: light-dark(#bd2f1c, #ff9c8f) }

@@ -21,7 +21,26 @@ pub view Workbench() {
         }
       }
     </ul>
+    if game.can_jot { <NoteField/> }
   </section>
+}
+
+view NoteField() {
+  fn leave() { Window.focus("dial-{game.selected}") }
+
+  <label>
+    <small>"Note"</small>
+    <input
+      id="note"
+      maxlength="17"
+      autocomplete="off"
+      placeholder="10 40 70, 25-40, even…"
+      value={game.work.notes.get(game.selected) else ""}
+      on.input={game.jot(value)}
+      on.keydown.enter.prevent={leave()}
+      on.keydown.escape={leave()}
+    />
+  </label>
 }
 
 view Sum(at: Int) {
