@@ -7,8 +7,8 @@
   --font-sans: ui-rounded, "Nunito", "Segoe UI", "Liberation Sans", system-ui, sans-serif;
   --font-heading: "Iowan Old Style", "Palatino Linotype", Georgia, "DejaVu Serif", serif;
 
-  --sky: light-dark(#fbf3e2, #141c26);
-  --paper: light-dark(#fffdf8, #1e2935);
+  --sky: light-dark(#fbf3e2, #1a1817);
+  --paper: light-dark(#fffdf8, #242120);
   --ink: #2b2a33;
   --brass: #d9a441;
   --cold: hsl(205 80% 52%);

@@ -52,3 +52,10 @@ test "a selection and half a number don't follow the player to a smaller buildin
   expect tab.texts(css("#selected")) == ["Thermometer H"]
   expect tab.texts(css(".dial .figure")).join(" ") == "? ? ? ? ? ? ? 20° ? ? 55°"
 }
+
+test "a number that's typed and then abandoned doesn't swap the puzzle under a click" {
+  tab = open_tab("/")
+  tab.type("Puzzle No.", "7")
+  tab.click(dial("F"))
+  expect sign(tab) == "Cottage No. 1" and tab.value("Puzzle No.") == "1"
+}

@@ -8,6 +8,7 @@ import ./views/advice { Advice }
 import ./views/board { Board }
 import ./views/finale { Finale }
 import ./views/masthead { Masthead }
+import ./views/primer { Primer }
 import ./views/workbench { Workbench }
 
 const config = site.Config { base: "./" }
@@ -24,6 +25,7 @@ view Page() {
             if coach.advice is some(advice) { <Advice advice={advice}/> }
             if game.is_finished { <Finale/> }
           </div>
+          <Primer/>
         </aside>
       </tabs.Panel>
     </main>

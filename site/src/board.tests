@@ -36,7 +36,7 @@ test "each pipe is drawn between the right nodes, at the right width" {
     expect tab.count(css(".pipe-narrow .outline[d='M{from}L{to}']")) == 1
   }
 
-  expect tab.count(css(".pipe")) == 14
+  expect tab.count(css(".board .pipe")) == 14
 }
 
 test "each bather feels the water that really reaches them" {

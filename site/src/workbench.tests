@@ -22,7 +22,7 @@ test "the pipes into the selected junction are lit" {
 test "the pipes out of a node take its color" {
   tab = open_tab("/")
   pencil(tab, "A", "10")
-  expect tab.count(css(".bore:not(.dry)")) == 2
+  expect tab.count(css(".board .bore:not(.dry)")) == 2
   expect tab.count(css(".bore[d^='M84 142'][stroke^='hsl(205 ']")) == 2
   expect tab.count(css(".supply.shut")) == 1 and tab.count(css(".supply.hot.shut")) == 1
 }

@@ -40,7 +40,7 @@ test "a thermometer can't be written over or erased" {
   expect tab.is_visible("A thermometer's reading can't be changed.")
   tab.press("h")
   tab.press("delete")
-  expect figure(tab, "H") == "20°" and tab.is_disabled("Erase")
+  expect figure(tab, "H") == "20°" and not tab.is_visible("Erase")
 }
 
 test "an inlet is set by its buttons, by its keys, or by pressing it again" {

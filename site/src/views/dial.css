@@ -18,7 +18,7 @@
   box-shadow: 0 0 0 0.08em #6b3d22, 0 0.2em 0.3em #0004;
   background: #fffdf8;
   color: var(--ink);
-  font: bold max(13px, 20 * var(--unit)) / 1 var(--font-sans);
+  font: bold max(12px, 20 * var(--unit)) / 1 var(--font-sans);
   cursor: pointer;
   touch-action: manipulation;
 }
@@ -80,3 +80,8 @@
 
 .note { color: #55505c; font-style: italic }
 .dial:has(.finding) { background: #ffe169 }
+
+@media (max-width: 512px) {
+  .letter { top: 20%; left: -0.95em; width: 1.35em; height: 1.35em }
+  .gauge { top: 85%; right: -0.9em; scale: 0.75 }
+}

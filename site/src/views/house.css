@@ -1,10 +1,10 @@
 .house-cottage { --roof: #c9973f; --glaze: 165 }
-.house-guesthouse { --roof: #bd5a43; --glaze: 95 }
+.house-guesthouse { --roof: #bd5a43; --glaze: 60 }
 .house-hotel { --roof: #3f7f78; --glaze: 200 }
 .house-tower { --roof: #77748f; --glaze: 140 }
 
-.grout { fill: light-dark(oklch(0.9 0.03 var(--glaze)), oklch(0.27 0.02 var(--glaze))) }
-.tile { fill: light-dark(oklch(0.95 0.025 var(--glaze)), oklch(0.31 0.025 var(--glaze))) }
+.grout { fill: light-dark(oklch(0.9 0.03 var(--glaze)), oklch(0.33 0.02 var(--glaze))) }
+.tile { fill: light-dark(oklch(0.95 0.025 var(--glaze)), oklch(0.38 0.025 var(--glaze))) }
 .dado { fill: oklch(0.62 0.1 var(--glaze) / 0.3) }
 
 .walls { stroke: #7b5b47; stroke-width: 10 }

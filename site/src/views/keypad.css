@@ -15,3 +15,6 @@ button { grid-column: span 2; width: 100%; min-width: 0; height: 100%; padding: 
 .tap[aria-pressed="true"] { background: color-mix(in srgb, var(--water), black 22%); color: white }
 .cold { --water: var(--cold) }
 .hot { --water: var(--hot) }
+
+/* This is as tall as the keypad, so that nothing jumps when it takes its place. */
+.prompt { display: grid; align-items: center; min-height: 5.875rem; padding: 0 1rem; border-radius: var(--radius); background: var(--muted); text-align: center }

@@ -3,7 +3,21 @@ import ../game
 import ../rules/plumbing { cold, hot }
 
 pub view Keypad() {
-  <fieldset class="keypad" aria-label="Keypad" disabled={not game.can_write}>
+  if game.can_write {
+    <Keys/>
+  } else {
+    <p class="prompt">
+      "This reading is a clue. Work back along its pipes, and pick any dial with a ? to "
+      "pencil in its temperature."
+    </p>
+  }
+  if game.refusal is some(refusal) {
+    <p class="refusal danger" role="alert">{refusal.message}</p>
+  }
+}
+
+view Keys() {
+  <fieldset class="keypad" aria-label="Keypad">
     if game.is_on_inlet {
       <button
         class="tap cold"
@@ -28,7 +42,4 @@ pub view Keypad() {
       <Icon name={icons.eraser}/>
     </button>
   </fieldset>
-  if game.refusal is some(refusal) {
-    <p class="refusal danger" role="alert">{refusal.message}</p>
-  }
 }

@@ -26,6 +26,13 @@ pub view Masthead() {
 
 view HouseNumber() {
   live number = game.address.number
+  var typed: Int? = game.address.number
+
+  task follow_number {
+    restart on @number
+
+    @typed = @number
+  }
 
   fn go(to: Int) {
     game.visit(Address { ..game.address, number: Number.of(to) else return })
@@ -40,10 +47,22 @@ view HouseNumber() {
     >
       <Icon name={icons.chevron_left}/>
     </button>
-    <label>
-      "No."
-      <input aria-label="Puzzle No." inputmode="numeric" value={@number} on.change={go(value)}/>
-    </label>
+    // Only Enter opens the typed number. If leaving the field did, a click would land on a new
+    // puzzle.
+    <form on.submit={go(@typed else return)}>
+      <label>
+        <span class="wide-only">"No."</span>
+        <input
+          type="number"
+          aria-label="Puzzle No."
+          enterkeyhint="go"
+          min="1"
+          max={last_number}
+          value={edit @typed}
+          on.blur={@typed = @number}
+        />
+      </label>
+    </form>
     <button
       class="ghost icon"
       aria-label="Next number"

@@ -10,8 +10,8 @@ pub view PipeRun(
   to: Point,
   width: Width,
   water: Int?,
-  is_lit: Bool,
-  is_running: Bool,
+  is_lit: Bool = false,
+  is_running: Bool = false,
 ) {
   live line = "M{from.x} {from.y}L{to.x} {to.y}"
 

@@ -13,7 +13,9 @@ li {
   border-top: 1px dashed var(--border);
 }
 
-label { grid-template-columns: 4.5rem minmax(0, 1fr); align-items: center; gap: 0.375rem }
+label { display: flex; align-items: center; gap: 0.375rem }
+label small { flex: 0 0 4.5rem }
+input { flex: 1; min-width: 0 }
 
 small { color: var(--muted-foreground) }
 .sum { font-size: 1rem; font-weight: bold }
