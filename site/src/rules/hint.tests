@@ -25,12 +25,13 @@ test "plain arithmetic is offered before any cleverer reasoning" {
   expect steps.map(step => (step.target(), step.after.values())) == [(3, [40])]
 }
 
-test "hints alone finish a puzzle" {
-  puzzle = puzzle_at(Address { building: each(Building.all), number: each(1..6) })
+fn is_solved_by_hints(puzzle: Puzzle) -> Bool {
   var grid = copy puzzle.thermometers
   follow_hints(puzzle, edit grid)
-  expect grid == puzzle.solution.map(it => some(it))
+  grid == puzzle.solution.map(it => some(it))
 }
+
+expect is_solved_by_hints(puzzle_at(Address { building: each(Building.all), number: each(1..6) }))
 
 test "hints carry on from any right marks" (address: Address, guessed: List<u8>) {
   puzzle = puzzle_at(address)
