@@ -59,3 +59,10 @@ test "a number that's typed and then abandoned doesn't swap the puzzle under a c
   tab.click(dial("F"))
   expect sign(tab) == "Cottage No. 1" and tab.value("Puzzle No.") == "1"
 }
+
+test "the arrow keys stay with the tabs while those have the focus" {
+  tab = open_tab("/")
+  tab.press_in(role(:tab, "Cottage"), "right")
+  tab.press("right")
+  expect sign(tab) == "Hotel No. 1" and tab.is_focused(role(:tab, "Hotel"))
+}
