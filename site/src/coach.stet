@@ -28,6 +28,8 @@ pub fn ask() {
   }
 }
 
+pub fn go_back() { @steps_shown = max(@steps_shown - 1, 0) }
+
 pub fn follow() {
   match @advice else return {
     :mistake(at) => {

@@ -52,15 +52,18 @@ view Chain(steps: [Step]) {
       "It takes {steps.size.with_noun("step", "steps")}."
     </p>
   }
-  <button class="primary" on.click={if @is_told { follow() } else { coach.ask() }}>
-    if @is_told {
-      "Pencil in {@last.after.low}°"
-    } else if coach.steps_shown == 0 {
-      "Show me how"
-    } else {
-      "Next step"
-    }
-  </button>
+  <div class="row">
+    <button class="primary" on.click={if @is_told { follow() } else { coach.ask() }}>
+      if @is_told {
+        "Pencil in {@last.after.low}°"
+      } else if coach.steps_shown == 0 {
+        "Show me how"
+      } else {
+        "Next step"
+      }
+    </button>
+    if coach.steps_shown > 1 { <button class="ghost" on.click={coach.go_back()}>"Previous step"</button> }
+  </div>
 }
 
 view Explanation(step: Step) {
