@@ -5,6 +5,7 @@
   <meta name="viewport" content="width=device-width, initial-scale=1">
   <title>The Shared Shower Pipes</title>
   <meta name="description" content="A number puzzle in which every pipe junction averages the water that feeds it.">
+  <link rel="icon" href="icon.svg">
   %SCRIPTS%
   %STYLES%
 </head>
