@@ -1,4 +1,5 @@
-import test_tabs { css, open_tab }
+import test_tabs { BoundingBox, css, open_tab }
+import ./player { dial }
 
 with test_tabs
 
@@ -46,4 +47,19 @@ test "each bather feels the water that really reaches them" {
   expect tab.texts(css(".shower .caption")) == ["under 40°", "over 40°", "under 40°", "over 40°"]
   expect tab.texts(css(".shower .cry")) == ["Brr!", "Ow!", "Brr!", "Ow!"]
   expect tab.count(css("[aria-label='The bather under J is scalded']")) == 1
+}
+
+fn middle(box: BoundingBox) -> F64 { box.x + box.width / 2.0 }
+
+test "a pipe ends at its own dials, and a bather stands under their own junction" {
+  tab = open_tab("/")
+  tab.resize(each(1280, 375), 800)
+  (top, bottom) = (tab.bounding_box(dial("B")), tab.bounding_box(dial("J")))
+  diagonal = tab.bounding_box(css(".pipe:has(.outline[d^='M270'][d*='L208'])"))
+  tub = tab.bounding_box(css("[aria-label^='The bather under J'] rect.enamel"))
+  feed = tab.bounding_box(dial("F"))
+  expect (middle(top) - middle(bottom)).abs() < 1.0 and top.y < feed.y < bottom.y
+  expect (middle(diagonal) - (middle(feed) + middle(bottom)) / 2.0).abs() < 1.0
+  expect (2.0 * diagonal.y + diagonal.height - (feed.y + bottom.y + bottom.height)).abs() < 2.0
+  expect (middle(tub) - middle(bottom)).abs() < 1.0
 }

@@ -35,6 +35,7 @@ test "a longer hint shows what it has found on the board" {
   expect tab.texts(css(".advice h2")) == ["Range step 2 of 7"]
   expect tab.texts(css(".finding")) == ["25 55", "10–40"]
   expect tab.has_text(dial("N"), "25 55") and tab.has_text(dial("R"), "10–40")
+  expect tab.count(css(".glow")) == 3 and tab.count(css(".glow[d$='L208 502']")) == 3
   tab.click("Previous step")
   expect tab.texts(css(".advice h2")) == ["Divisibility step 1 of 7"]
   expect tab.texts(css(".finding")) == ["25 55"]

@@ -62,7 +62,9 @@ view Chain(steps: [Step]) {
         "Next step"
       }
     </button>
-    if coach.steps_shown > 1 { <button class="ghost" on.click={coach.go_back()}>"Previous step"</button> }
+    if coach.steps_shown > 1 {
+      <button class="ghost" on.click={coach.go_back()}>"Previous step"</button>
+    }
   </div>
 }
 
