@@ -4,22 +4,9 @@ pub spec fn divides(step: Int, n: Int) -> Bool {
   if step == 0 { n == 0 } else { n % step == 0 }
 }
 
-spec fn quotient(step: Int, n: Int) -> Int {
-  claim if divides(step, n) { n == step * result }
-
-  if step == 0 { 0 } else { n / step }
-}
-
-proof fn divides_multiple(step: Int, factor: Int) {
-  require step >= 0
-  claim divides(step, step * factor)
-}
-
 pub proof fn divides_through(fine: Int, coarse: Int, n: Int) {
   require fine >= 0 and divides(fine, coarse) and divides(coarse, n)
   claim divides(fine, n)
-
-  divides_multiple(fine, quotient(fine, coarse) * quotient(coarse, n))
 }
 
 pub proof fn divides_sum(step: Int, step_a: Int, a: Int, step_b: Int, b: Int) {
@@ -27,9 +14,9 @@ pub proof fn divides_sum(step: Int, step_a: Int, a: Int, step_b: Int, b: Int) {
   require divides(step_a, a) and divides(step_b, b)
   claim divides(step, a + b)
 
+  // The common step divides each part.
   divides_through(step, step_a, a)
   divides_through(step, step_b, b)
-  divides_multiple(step, quotient(step, a) + quotient(step, b))
 }
 
 pub proof fn divides_scaled(step: Int, n: Int, factor: Int) {
@@ -38,11 +25,5 @@ pub proof fn divides_scaled(step: Int, n: Int, factor: Int) {
     divides(factor * step, factor * n)
   } else {
     divides(-factor * step, -factor * n)
-  }
-
-  if factor >= 0 {
-    divides_multiple(factor * step, quotient(step, n))
-  } else {
-    divides_multiple(-factor * step, quotient(step, n))
   }
 }

@@ -78,6 +78,8 @@ pub fn Equation.total(self, spans: [Span]) -> Span {
 
     part = spans[term.at].times(term.times)
     sum = total.plus(part)
+
+    // The term is within its scaled span, so the longer sum is within the sum of the spans.
     prove every temperatures: List<Int> {
       if allows(spans, temperatures) { within(sum, total_of(@rest[..done + 1], temperatures)) }
     } by {

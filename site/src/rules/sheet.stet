@@ -28,6 +28,8 @@ pub fn is_finished(puzzle: Puzzle, grid: [Int?]) -> Bool {
   answer = grid.map(shown => shown else panic("the grid is full"))
   fits = is_balanced(puzzle.nodes, answer)
     and every at, reading in puzzle.thermometers { reading is none or reading == answer[at] }
+
+  // Whatever fits is the solution, since there's only one.
   prove if fits { answer == puzzle.solution } by { has_one_solution(puzzle, answer) }
   fits
 }

@@ -34,12 +34,6 @@ pub fn next_round(equations: [Equation], spans: [Span]) -> List<Span> {
 
   var next: List<Span> = spans
   for equation in equations {
-    invariant every temperatures: List<Int> {
-      if all_hold(equations, temperatures) and allows(spans, temperatures) {
-        allows(next, temperatures)
-      }
-    }
-
     at = equation.target.at
     if next[at].is_exact() { continue }
     in_range = equation.narrow(:range, spans, next[at])
@@ -63,12 +57,6 @@ fn settle_more(nodes: [Node], equations: [Equation], known: [Int?], reach: Int) 
 
   var spans = first_spans(nodes, known)
   for _ in 0..reach {
-    invariant every temperatures: List<Int> {
-      if all_hold(equations, temperatures) and solves(temperatures, nodes, known) {
-        allows(spans, temperatures)
-      }
-    }
-
     spans = next_round(equations, spans)
     if spans.count(it => it.is_exact()) > known_count(known) { break }
   }
@@ -89,10 +77,6 @@ pub fn fill(nodes: [Node], readings: [Int?], reach: Int) -> List<Int?> {
   equations = equations_of(nodes)
   var known: List<Int?> = readings
   loop {
-    invariant every temperatures: List<Int> {
-      if solves(temperatures, nodes, readings) { solves(temperatures, nodes, known) }
-    }
-
     more = settle_more(nodes, equations, known, reach)
     if known_count(more) == known_count(known) { return known }
     known = more

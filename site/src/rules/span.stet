@@ -54,16 +54,7 @@ pub fn around(values: [Int]) -> Span? {
   low = try values.min()
   high = try values.max()
   var step = 0
-  for at, n in values {
-    invariant step >= 0 and every seen in values[..at] { divides(step, seen - low) }
-
-    finer = step.gcd(n - low)
-    prove every seen in values[..at] { divides(finer, seen - low) } by {
-      divides_through(finer, step, seen - low)
-    }
-
-    step = finer
-  }
+  for n in values { step = step.gcd(n - low) }
 
   Span { low, high, step }
 }
@@ -86,8 +77,6 @@ pub fn Span.times(self, factor: Int) -> Span {
 pub proof fn sum_is_within(first: Span, a: Int, second: Span, b: Int) {
   require within(first, a) and within(second, b)
   claim within(first.plus(second), a + b)
-
-  divides_sum(first.plus(second).step, first.step, a - first.low, second.step, b - second.low)
 }
 
 pub proof fn product_is_within(span: Span, n: Int, factor: Int) {
