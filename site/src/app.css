@@ -1,6 +1,13 @@
 .page { max-width: 80rem; margin-inline: auto; padding: 0.75rem clamp(0.25rem, 2vw, 1.5rem) }
 
-.table { margin: 0; padding: 0; display: grid; grid-template-columns: minmax(0, 1fr) 23.5rem; gap: 1.5rem; align-items: start }
+.table {
+  margin: 0;
+  padding: 0;
+  display: grid;
+  grid-template-columns: minmax(0, 1fr) 23.5rem;
+  gap: 1.5rem;
+  align-items: start;
+}
 aside { display: flex; flex-direction: column }
 aside :global(.panel) { margin-bottom: 0.75rem }
 

@@ -5,4 +5,9 @@
 
 small { color: var(--muted-foreground); font: 0.85rem var(--font-sans) }
 
-.working { padding: 0.125rem 0.75rem; border-left: 3px solid #e0b93a; font-size: 1.05rem; font-weight: bold }
+.working {
+  padding: 0.125rem 0.75rem;
+  border-left: 3px solid #e0b93a;
+  font-size: 1.05rem;
+  font-weight: bold;
+}

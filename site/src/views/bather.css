@@ -1,4 +1,8 @@
-.skin, .hair, .chrome, .enamel, .feet { stroke: var(--ink); stroke-width: 1.6; stroke-linejoin: round }
+.skin, .hair, .chrome, .enamel, .feet {
+  stroke: var(--ink);
+  stroke-width: 1.6;
+  stroke-linejoin: round;
+}
 
 .chrome { fill: #c3ccd4 }
 .enamel { fill: #fffefb }
@@ -6,12 +10,21 @@
 .foam { fill: white; stroke: #9cc3d5 }
 .icicles { fill: #e3f4ff; stroke: #4d9fd8; stroke-linejoin: round }
 
-.face { fill: none; stroke: var(--ink); stroke-width: 2.4; stroke-linecap: round; stroke-linejoin: round }
+.face {
+  fill: none;
+  stroke: var(--ink);
+  stroke-width: 2.4;
+  stroke-linecap: round;
+  stroke-linejoin: round;
+}
 .white { fill: white; stroke-width: 1.2 }
 .mouth { fill: #7d1f28; stroke-width: 1.4 }
 
 .cry, .caption { font: bold 14px var(--font-sans); text-anchor: middle }
-.cry { fill: light-dark(var(--tone), color-mix(in srgb, var(--tone), white 55%)); font-style: italic }
+.cry {
+  fill: light-dark(var(--tone), color-mix(in srgb, var(--tone), white 55%));
+  font-style: italic;
+}
 .caption { fill: var(--tone) }
 
 .shivering { --tone: #1667a8 }
@@ -24,13 +37,26 @@
 
 .singing { --tone: #1c7a45 }
 .singing .flush { opacity: 0 }
-.singing .person { transform-origin: 0 150px; animation: sway 0.9s calc(var(--turn) * -0.2s) ease-in-out infinite alternate }
+.singing .person {
+  transform-origin: 0 150px;
+  animation: sway 0.9s calc(var(--turn) * -0.2s) ease-in-out infinite alternate;
+}
 
 .mixer { stroke: var(--ink) }
 .hot { fill: var(--hot) }
 .cold { fill: var(--cold) }
-.spray { stroke: #49b6ee; stroke-width: 2.8; stroke-linecap: round; stroke-dasharray: 8 7; animation: pour 0.25s linear infinite }
-.bubbles { fill: #fff8; stroke: #6dbbe0; animation: rise 2.4s calc(var(--turn) * -0.6s) linear infinite }
+.spray {
+  stroke: #49b6ee;
+  stroke-width: 2.8;
+  stroke-linecap: round;
+  stroke-dasharray: 8 7;
+  animation: pour 0.25s linear infinite;
+}
+.bubbles {
+  fill: #fff8;
+  stroke: #6dbbe0;
+  animation: rise 2.4s calc(var(--turn) * -0.6s) linear infinite;
+}
 
 .steam {
   fill: none;

@@ -44,7 +44,14 @@
 }
 
 .letter { left: -1.3em; background: var(--ink); color: white; box-shadow: 0 0 0 1px #fff9 }
-.gauge { right: -1.4em; height: 2.1em; border-radius: 1em; background: white; color: #c4281c; box-shadow: 0 0 0 0.12em #6b3d22 }
+.gauge {
+  right: -1.4em;
+  height: 2.1em;
+  border-radius: 1em;
+  background: white;
+  color: #c4281c;
+  box-shadow: 0 0 0 0.12em #6b3d22;
+}
 .gauge :global(svg) { width: 1.5em; height: 1.5em }
 
 /* This widens the target for a finger. */
@@ -55,7 +62,13 @@
 .dial[aria-current] { outline: 0.2em solid light-dark(#0f766e, #5eead4); outline-offset: 0.18em }
 
 .leaking { border-color: #e0301e; border-style: dashed }
-.drip { position: absolute; right: -0.7em; bottom: -0.6em; color: #e0301e; animation: drip 1.2s ease-in infinite }
+.drip {
+  position: absolute;
+  right: -0.7em;
+  bottom: -0.6em;
+  color: #e0301e;
+  animation: drip 1.2s ease-in infinite;
+}
 .drip :global(svg) { fill: #ffd0c9 }
 
 @keyframes drip {

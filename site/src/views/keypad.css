@@ -7,14 +7,35 @@
   border: 0;
 }
 
-button { grid-column: span 2; width: 100%; min-width: 0; height: 100%; padding: 0; font-size: 1.15rem; font-weight: bold; touch-action: manipulation }
+button {
+  grid-column: span 2;
+  width: 100%;
+  min-width: 0;
+  height: 100%;
+  padding: 0;
+  font-size: 1.15rem;
+  font-weight: bold;
+  touch-action: manipulation;
+}
 
 .erase { grid-area: 1 / 11 / span 2 / auto }
 
-.tap { grid-area: span 2 / span 5; border: 2px solid var(--water); background: color-mix(in srgb, var(--water) 12%, transparent) }
+.tap {
+  grid-area: span 2 / span 5;
+  border: 2px solid var(--water);
+  background: color-mix(in srgb, var(--water) 12%, transparent);
+}
 .tap[aria-pressed="true"] { background: color-mix(in srgb, var(--water), black 22%); color: white }
 .cold { --water: var(--cold) }
 .hot { --water: var(--hot) }
 
 /* This is as tall as the keypad, so that nothing jumps when it takes its place. */
-.prompt { display: grid; align-items: center; min-height: 5.875rem; padding: 0 1rem; border-radius: var(--radius); background: var(--muted); text-align: center }
+.prompt {
+  display: grid;
+  align-items: center;
+  min-height: 5.875rem;
+  padding: 0 1rem;
+  border-radius: var(--radius);
+  background: var(--muted);
+  text-align: center;
+}
