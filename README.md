@@ -12,7 +12,7 @@ It's written in Stet. Stet's pages are experimental, and this one has only been 
 - Pick a dial and type two digits, or use the keypad. An inlet has Cold and Hot buttons. An empty junction can hold a note.
 - The panel lists each sum that the selected dial is part of. A junction leaks when its numbers don't add up.
 - **Hint** first says where to look. Ask for more, and it explains the range or the divisibility a step at a time. If one of your marks is wrong, it points at that instead.
-- There are four buildings, with 9,999 numbered puzzles in each. The hardest reasoning in a Cottage looks one junction deep, in a Guesthouse two, in a Hotel three and in a Tower four. A Cottage has few possible layouts, so its puzzles repeat.
+- There are four buildings, with 9,999 numbered puzzles in each. The hardest reasoning in a Cottage looks one junction deep, in a Guesthouse two, in a Hotel three and in a Tower four. A Cottage has few possible layouts, so some of its puzzles repeat.
 - The address, such as `?puzzle=hotel-12`, gives a friend the same puzzle. Your marks are saved in the browser.
 
 ## The rules that it keeps
