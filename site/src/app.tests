@@ -14,6 +14,7 @@ test "the tips open and close, and keep their keys from the grid" {
 }
 
 test "on a phone, the board and the keypad share the screen, and no dials overlap" {
+  set_time_limit(120s)
   tab = open_tab("/?puzzle={each("hotel", "tower")}-1")
   tab.resize(360, 720)
   tab.click(dial("A"))

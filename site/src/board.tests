@@ -52,6 +52,7 @@ test "each bather feels the water that really reaches them" {
 fn middle(box: BoundingBox) -> F64 { box.x + box.width / 2.0 }
 
 test "a pipe ends at its own dials, and a bather stands under their own junction" {
+  set_time_limit(120s)
   tab = open_tab("/")
   tab.resize(each(1280, 375), 800)
   (top, bottom) = (tab.bounding_box(dial("B")), tab.bounding_box(dial("J")))

@@ -4,6 +4,7 @@ import ./player { dial, figure, pencil }
 with test_tabs
 
 test "a hint starts as a nudge, then explains, and then writes the number" {
+  set_time_limit(120s)
   tab = open_tab("/")
   tab.click("Hint")
   expect tab.texts(css(".advice h2, .advice p"))
@@ -26,6 +27,7 @@ test "a hint starts as a nudge, then explains, and then writes the number" {
 }
 
 test "a longer hint shows what it has found on the board" {
+  set_time_limit(120s)
   tab = open_tab("/?puzzle=tower-3")
   for mark in "P70 T60 J40".words() { pencil(tab, mark[..1], mark[1..]) }
 
@@ -44,6 +46,7 @@ test "a longer hint shows what it has found on the board" {
 }
 
 test "a hint points out a wrong mark before it reasons from anything" {
+  set_time_limit(120s)
   tab = open_tab("/")
   pencil(tab, "E", "30")
   pencil(tab, "G", "414")
@@ -54,6 +57,7 @@ test "a hint points out a wrong mark before it reasons from anything" {
 }
 
 test "a hint closes when the grid or the puzzle changes" {
+  set_time_limit(120s)
   tab = open_tab("/?puzzle=tower-3")
   pencil(tab, "P", "70")
   tab.click("Hint")

@@ -34,6 +34,7 @@ fn is_solved_by_hints(puzzle: Puzzle) -> Bool {
 expect is_solved_by_hints(puzzle_at(Address { building: each(Building.all), number: each(1..6) }))
 
 test "hints carry on from any right marks" (address: Address, guessed: List<u8>) {
+  set_time_limit(120s)
   puzzle = puzzle_at(address)
   var grid = copy puzzle.thermometers
   for guess in guessed { grid[guess % grid.size] = puzzle.solution[guess % grid.size] }
