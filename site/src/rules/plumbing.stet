@@ -3,6 +3,7 @@
 
 pub const cold = 10
 pub const hot = 70
+claim cold == 10 and hot == 70  // The page says so in words.
 
 // A bather shivers below this, and is scalded above it.
 pub const comfortable = 40
@@ -31,6 +32,12 @@ pub fn Node.weighted_sum(self, temperatures: [Int]) -> Int {
   @feeds.sum(pipe => pipe.width.weight * temperatures[pipe.from])
 }
 
+// A wide pipe counts twice. The law says so apart from Width's table, so that a slip in the table
+// can't change the law too.
+pub spec fn shares(pipe: Pipe) -> Int {
+  if pipe.width == :wide { 2 } else { 1 }
+}
+
 // This is the puzzle's one law. An inlet runs hot or cold, and a junction is exactly the weighted
 // average of its feeds, which puts it somewhere between the two.
 pub spec fn obeys_law(node: Node, temperature: Int, temperatures: [Int]) -> Bool {
@@ -38,8 +45,8 @@ pub spec fn obeys_law(node: Node, temperature: Int, temperatures: [Int]) -> Bool
   if not cold <= temperature <= hot { return false }
 
   (every pipe in node.feeds { 0 <= pipe.from < temperatures.size })
-    and node.feeds.sum(pipe => pipe.width.weight) * temperature
-      == node.feeds.sum(pipe => pipe.width.weight * temperatures[pipe.from])
+    and node.feeds.sum(pipe => shares(pipe)) * temperature
+      == node.feeds.sum(pipe => shares(pipe) * temperatures[pipe.from])
 }
 
 pub spec fn balances(nodes: [Node], temperatures: [Int]) -> Bool {
