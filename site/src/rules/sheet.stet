@@ -1,6 +1,6 @@
 // What the player has written, and how it's judged.
 import json { Json }
-import ./plumbing { Node, Temperature, is_balanced }
+import ./plumbing { Node, Temperature, balances, is_balanced, shares }
 import ./puzzle { Puzzle, has_one_solution }
 
 // Notes are the player's own jottings, and are never judged.
@@ -11,6 +11,9 @@ Sheet is Json
 pub fn Sheet.grid(self, puzzle: Puzzle) -> List<Int?> {
   claim result.size == puzzle.nodes.size
   claim every at, reading in puzzle.thermometers { reading is none or result[at] == reading }
+  claim every at, reading in puzzle.thermometers {
+    if reading is none { result[at] == @marks.get(at).map(mark => Int(mark)) }
+  }
 
   List.filled_by(puzzle.nodes.size, at => match puzzle.thermometers[at] {
     some(reading) => some(reading)
@@ -39,6 +42,31 @@ pub type Verdict = open | balanced | leaking
 // Whether the numbers round a junction add up. It never looks at the solution, so it gives nothing
 // away.
 pub fn verdict_at(nodes: [Node], grid: [Int?], at: Int) -> Verdict {
+  require grid.size == nodes.size
+
+  // A junction is judged as soon as it and all of its feeds are filled in.
+  spec feeds = nodes[at].feeds
+  spec is_ready = is_filled(grid, at) and every pipe in feeds { is_filled(grid, pipe.from) }
+  claim (result == :open) == (feeds.is_empty() or not is_ready)
+
+  // Then it leaks unless it's exactly their weighted average.
+  claim if result != :open {
+    (result == :balanced)
+      == (feeds.sum(pipe => shares(pipe)) * (grid[at] else 0)
+        == feeds.sum(pipe => shares(pipe) * (grid[pipe.from] else 0)))
+  }
+
+  // Right numbers never leak, whatever is blank, and whatever is wrong elsewhere on the grid.
+  claim every truth: List<Int> {
+    if balances(nodes, truth)
+        and (grid[at] is none or grid[at] == truth[at])
+        and every pipe in feeds {
+          grid[pipe.from] is none or grid[pipe.from] == truth[pipe.from]
+        } {
+      result != :leaking
+    }
+  }
+
   if nodes[at].is_inlet() { return :open }
   temperature = grid[at] else return :open
   var sum = 0
@@ -48,3 +76,5 @@ pub fn verdict_at(nodes: [Node], grid: [Int?], at: Int) -> Verdict {
 
   if sum == nodes[at].total_weight() * temperature { :balanced } else { :leaking }
 }
+
+spec fn is_filled(grid: [Int?], at: Int) -> Bool { 0 <= at < grid.size and grid[at] is not none }

@@ -1,4 +1,4 @@
-import ./samples { hut, hut_puzzle }
+import ./samples { hut, hut_puzzle, narrow, wide }
 
 test "a grid has the thermometers and the marks, and ignores marks that are out of place" {
   var sheet = Sheet {}
@@ -25,4 +25,11 @@ test "a junction is judged once it and all its feeds are filled in" {
 
 test "wrong numbers that add up don't leak" {
   expect verdict_at(hut(), [none, 70, 10, none, 50, 35], 4) == :balanced
+}
+
+test "each of three feeds counts toward a verdict" {
+  nodes = hut()[..5] + [Node { row: 2, column: 2, feeds: [narrow(3), narrow(1), wide(4)] }]
+  expect verdict_at(nodes, [none, 10, none, 50, 30, 30], 5) == :balanced
+  expect verdict_at(nodes, [none, 10, none, 50, 31, 30], 5) == :leaking
+  expect verdict_at(nodes, [none, 10, none, 50, none, 30], 5) == :open
 }
