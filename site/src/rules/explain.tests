@@ -1,4 +1,8 @@
+import ./algebra { is_sum_of }
+import ./building { Address, Building }
 import ./equation { Reason, equations_of }
+import ./generator { puzzle_at }
+import ./puzzle { Puzzle }
 import ./samples { hut }
 import ./span { between, either, exactly }
 
@@ -65,3 +69,26 @@ expect remainder_text(between(-3, 9).times(3)) == "a multiple of 3"
 
 expect shorthand(inlet) == "10 70" and shorthand(between(20, 40)) == "20–40"
 expect shorthand(between(2, 14).times(5)) == "10 15 … 70"
+
+// Follows hints to the end of a puzzle, and checks all that they say on the way.
+fn read_every_hint(puzzle: Puzzle, marks: [Int?]) {
+  var grid: List<Int?> = marks
+  while hint.hint_for(puzzle, grid) is some(:chain(steps)) {
+    for step in steps {
+      for line in working(step, puzzle.nodes) {
+        expect is_sum_of(line, step.equation.junction, puzzle.nodes, known(step))
+      }
+    }
+
+    last = steps[steps.size - 1]
+    grid[last.target()] = last.after.low
+  }
+
+  expect grid == puzzle.solution.map(it => some(it))
+}
+
+test "the hints for real puzzles stand up to a careful reader" {
+  set_time_limit(120s)
+  puzzle = puzzle_at(Address { building: each(Building.all), number: each(1..26) })
+  read_every_hint(puzzle, puzzle.thermometers)
+}
