@@ -1,13 +1,22 @@
-import ./algebra { is_sum_of }
 import ./building { Address, Building }
 import ./equation { Reason, equations_of }
 import ./generator { puzzle_at }
 import ./puzzle { Puzzle }
+import ./reader { Reader, Words }
 import ./samples { hut }
 import ./span { between, either, exactly }
 
 const inlet = either(10, 70)
 const anything = between(10, 70)
+
+fn words_of(step: Step, nodes: [Node]) -> Words {
+  Words {
+    title: method_of(step).title,
+    junction: step.equation.junction,
+    working: working(step, nodes),
+    sentences: [argument(step), some(conclusion(step, nodes))].filter_map(it => it),
+  }
+}
 
 // All the words for one step in the hut. `letters` names the target, and then the junction.
 fn told(letters: Str, reason: Reason, before: [Span]) -> List<Text> {
@@ -21,10 +30,8 @@ fn told(letters: Str, reason: Reason, before: [Span]) -> List<Text> {
     after: equation.narrow(reason, before, before[equation.target.at]),
   }
 
-  var words: List<Text> = [method_of(step).title]
-  words.append(working(step, hut()))
-  if argument(step) is some(text) { words.push(text) }
-  words + [conclusion(step, hut())]
+  words = words_of(step, hut())
+  [words.title] + words.working + words.sentences
 }
 
 expect told("EE", :range, [inlet, exactly(10), exactly(70), anything, anything, anything])
@@ -74,13 +81,11 @@ expect shorthand(between(2, 14).times(5)) == "10 15 … 70"
 fn read_every_hint(puzzle: Puzzle, marks: [Int?]) {
   var grid: List<Int?> = marks
   while hint.hint_for(puzzle, grid) is some(:chain(steps)) {
-    for step in steps {
-      for line in working(step, puzzle.nodes) {
-        expect is_sum_of(line, step.equation.junction, puzzle.nodes, known(step))
-      }
-    }
+    var reader = Reader(puzzle.nodes, grid)
+    for step in steps { reader.follow(words_of(step, puzzle.nodes)) }
 
     last = steps[steps.size - 1]
+    expect reader.options[last.target()] == [last.after.low]
     grid[last.target()] = last.after.low
   }
 
