@@ -35,7 +35,7 @@ pub fn argument(step: Step) -> Text? {
   times = step.equation.target.times
   finding = match method_of(step) {
     :averaging | :working_back => return none
-    :divisibility if is_worth_listing(total, step.after.times(times)) =>
+    :divisibility if is_worth_listing(step, total) =>
       listed(total.values().map(it => "{it}"), " or ")
     :divisibility => remainder_text(total)
     :range if total.low <= times * before.low => "at most {total.high}"
@@ -48,14 +48,22 @@ pub fn argument(step: Step) -> Text? {
 }
 
 // A short list is plainer than a remainder. But a list also gives a range, so it's only used if
-// that wouldn't rule out more than the step does.
-fn is_worth_listing(total: Span, kept: Span) -> Bool {
+// each premise gives one too, and if that wouldn't rule out more than the step does.
+fn is_worth_listing(step: Step, total: Span) -> Bool {
+  if unknown_terms(step).any(term => is_just_whole(step, term.at)) { return false }
+
+  kept = step.after.times(step.equation.target.times)
   total.values().size <= 4 and 0 < total.low <= kept.low and kept.high <= total.high
 }
 
 fn premise(step: Step, at: Int) -> Text {
-  is_just_whole = step.reason == :divisibility and step.before[at].step == 1
-  "{name_of(at)} is {if is_just_whole { "a whole number" } else { describe(step.before[at]) }}"
+  fact = if is_just_whole(step, at) { "a whole number" } else { describe(step.before[at]) }
+  "{name_of(at)} is {fact}"
+}
+
+// Whether all that a step needs of a node is that it's a whole number.
+fn is_just_whole(step: Step, at: Int) -> Bool {
+  step.reason == :divisibility and step.before[at].step == 1
 }
 
 pub fn conclusion(step: Step, nodes: [Node]) -> Text {

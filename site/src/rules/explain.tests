@@ -97,3 +97,31 @@ test "the hints for real puzzles stand up to a careful reader" {
   puzzle = puzzle_at(Address { building: each(Building.all), number: each(1..26) })
   read_every_hint(puzzle, puzzle.thermometers)
 }
+
+test "hints stand up to a careful reader from any right marks" (
+  address: Address,
+  guessed: List<u8>,
+) {
+  set_time_limit(120s)
+  puzzle = puzzle_at(address)
+  var grid = copy puzzle.thermometers
+  for guess in guessed { grid[guess % grid.size] = puzzle.solution[guess % grid.size] }
+
+  read_every_hint(puzzle, grid)
+}
+
+// Tower No. 96 used to say "S is a whole number, so 2×M is 130, 135 or 140."
+test "a list of values is never drawn from a number's just being whole" {
+  set_time_limit(120s)
+  puzzle = puzzle_at(Address { building: :tower, number: each(96, 1055, 5465, 7776, 8127) })
+  read_every_hint(puzzle, puzzle.thermometers)
+}
+
+expect told("DF", :divisibility, [
+  inlet,
+  inlet,
+  inlet,
+  between(39, 41),
+  exactly(30),
+  between(34, 36),
+])[3] == "F is a whole number, so D is even."
