@@ -1,3 +1,4 @@
+import ./by_hand { fill_by_hand }
 import ./plumbing { Node }
 
 // Runs the water down from the inlets whose bits are set in `hot_inlets`. It shares no code with
@@ -44,6 +45,24 @@ test "a puzzle has no spare thermometer, and is as hard as its building says" {
   for at in 0..made.nodes.size { thinned.remove_if_spare(at) }
 
   expect thinned.thermometers == made.thermometers
+}
+
+// Range and divisibility fill the puzzle, but not with less depth, or with any thermometer gone.
+fn check_by_hand(made: Puzzle, depth: Int) {
+  expect fill_by_hand(made.nodes, made.thermometers, depth) == made.solution.map(it => some(it))
+  expect fill_by_hand(made.nodes, made.thermometers, depth - 1).has(none)
+  for at, reading in made.thermometers {
+    if reading is none { continue }
+    var fewer = copy made.thermometers
+    fewer[at] = none
+    expect fill_by_hand(made.nodes, fewer, depth).has(none)
+  }
+}
+
+test "a puzzle can be filled by hand, with just its thermometers and its building's depth" {
+  set_time_limit(120s)
+  (building, depth) = each((Building.cottage, 1), (:guesthouse, 2), (:hotel, 3), (:tower, 4))
+  check_by_hand(puzzle_at(Address { building, number: each(1..26) }), depth)
 }
 
 test "every pipe leads to a shower, and the bathers are a mix of scalded and shivering" {

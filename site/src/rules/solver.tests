@@ -1,3 +1,6 @@
+import ./building { Address }
+import ./by_hand { fill_by_hand }
+import ./generator { puzzle_at }
 import ./samples { hut, hut_temperatures }
 
 fn one_reading(at: Int, temperature: Int) -> List<Int?> {
@@ -25,4 +28,21 @@ test "the bottom thermometer gives everything away, to someone who looks across 
 test "a grid with two solutions can't be filled" {
   nodes = hut()[..4]
   expect not can_fill(nodes, [none, none, 70, 40], 9)
+}
+
+type Depth = Int where 0 <= it <= 5
+
+test "the solver fills just what a person could" (
+  address: Address,
+  metered: List<u8>,
+  depth: Depth,
+) {
+  set_time_limit(120s)
+  puzzle = puzzle_at(address)
+  var known = List<Int?>.filled(puzzle.nodes.size, none)
+  for pick in metered {
+    known[pick % known.size] = puzzle.solution[pick % known.size]
+  }
+
+  expect fill(puzzle.nodes, known, depth) == fill_by_hand(puzzle.nodes, known, depth)
 }
