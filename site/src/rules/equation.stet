@@ -1,5 +1,11 @@
+import ./deduction {
+  Thought, can_cross_out, excess, fails_by_divisor, fails_by_range, has_no_move, is_pick, supposes,
+}
+import ./divisibility { divides }
 import ./plumbing { Node, balances }
 import ./span { Span, within }
+
+part proofs/equation
 
 pub data Term { at: Int, times: Int }
 
@@ -15,6 +21,19 @@ pub spec fn holds(equation: Equation, temperatures: [Int]) -> Bool {
   total_of([equation.target], temperatures) == total_of(equation.rest, temperatures)
 }
 
+spec fn gap(equation: Equation, temperatures: [Int]) -> Int {
+  total_of(equation.rest, temperatures) - total_of([equation.target], temperatures)
+}
+
+// An equation is one junction's average, rearranged, and takes in nothing from any other.
+pub spec fn is_rearranged(equation: Equation, nodes: [Node]) -> Bool {
+  node = nodes.get(equation.junction) else return false
+  (every pick: List<Int> { gap(equation, pick) == excess(equation.junction, node, pick) })
+    or every pick: List<Int> {
+      gap(equation, pick) == -excess(equation.junction, node, pick)
+    }
+}
+
 // Each junction has an equation for itself, and one for each of its feeds.
 pub fn equations_of(nodes: [Node]) -> List<Equation> {
   claim every temperatures: List<Int> {
@@ -23,18 +42,36 @@ pub fn equations_of(nodes: [Node]) -> List<Equation> {
     }
   }
 
+  claim every equation in result { is_rearranged(equation, nodes) }
+
   var equations = List<Equation>()
   for at, node in nodes {
+    invariant every equation in equations { is_rearranged(equation, nodes) }
+
     if node.is_inlet() { continue }
     average = average_at(at, node)
     equations.push(average)
-    for place in 0..average.rest.size { equations.push(average.solved_for(place)) }
+    for place in 0..average.rest.size {
+      invariant every equation in equations { is_rearranged(equation, nodes) }
+
+      equations.push(average.solved_for(place))
+    }
+  }
+
+  prove every temperatures: List<Int> {
+    every equation in equations {
+      if balances(nodes, temperatures) { holds(equation, temperatures) }
+    }
+  } by {
+    rearranged_holds(equation, nodes, temperatures)
   }
 
   equations
 }
 
 pub fn average_at(junction: Int, node: Node) -> Equation {
+  claim every pick: List<Int> { gap(result, pick) == excess(junction, node, pick) }
+
   Equation {
     junction,
     target: Term { at: junction, times: node.total_weight() },
@@ -44,7 +81,8 @@ pub fn average_at(junction: Int, node: Node) -> Equation {
 
 fn Equation.solved_for(self, place: Int) -> Equation {
   require 0 <= place < @rest.size
-  claim every temperatures: List<Int> { holds(result, temperatures) == holds(self, temperatures) }
+  claim result.junction == @junction
+  claim every temperatures: List<Int> { gap(result, temperatures) == -gap(self, temperatures) }
 
   var rest: List<Term> = [@target]
   for other, term in @rest {
@@ -62,6 +100,27 @@ fn Equation.solved_for(self, place: Int) -> Equation {
 // Whether each temperature is still among those that its span allows.
 pub spec fn allows(spans: [Span], temperatures: [Int]) -> Bool {
   spans.size == temperatures.size and every at, span in spans { within(span, temperatures[at]) }
+}
+
+// Whether the spans still allow all that's on a player's lists.
+pub spec fn covers(spans: [Span], lists: [List<Int>]) -> Bool {
+  every pick: List<Int> {
+    if is_pick(pick, lists) { allows(spans, pick) }
+  }
+}
+
+// An equation has nothing more to tell a player if no range or step of its right side is news
+// about its left.
+pub spec fn is_spent(equation: Equation, lists: [List<Int>]) -> Bool {
+  every total: Span {
+    if encloses(total, equation.rest, lists) { encloses(total, [equation.target], lists) }
+  }
+}
+
+spec fn encloses(total: Span, terms: [Term], lists: [List<Int>]) -> Bool {
+  every pick: List<Int> {
+    if is_pick(pick, lists) { within(total, total_of(terms, pick)) }
+  }
 }
 
 // What the right-hand side could come to.
@@ -113,7 +172,24 @@ pub fn Equation.narrow(self, reason: Reason, spans: [Span], target: Span) -> Spa
     }
   }
 
+  // Nor does it rule out one that a player would have to keep, as a search by trial would.
+  claim every lists: List<List<Int>> {
+    every pick: List<Int> {
+      if is_spent(self, lists)
+          and covers(spans, lists)
+          and is_pick(pick, lists)
+          and pick.get(@target.at) is some(listed)
+          and within(target, listed) {
+        within(result, listed)
+      }
+    }
+  }
+
   total = @total(spans)
+  prove every lists: List<List<Int>> {
+    if covers(spans, lists) { encloses(total, @rest, lists) }
+  }
+
   kept = target.values().filter(n => match reason {
     :range => total.is_in_range(@target.times * n)
     :divisibility => total.is_in_step(@target.times * n)

@@ -1,3 +1,4 @@
+import ./deduction { has_no_move, is_pick, starts_from }
 import ./plumbing { Node, balances, is_balanced }
 import ./solver { can_fill, solves }
 
@@ -44,4 +45,12 @@ pub fn Puzzle.showers(self) -> List<Int> {
 pub proof fn has_one_solution(puzzle: Puzzle, answer: List<Int>) {
   require solves(answer, puzzle.nodes, puzzle.thermometers)
   claim answer == puzzle.solution
+}
+
+// Nobody has to guess. However far a player has got, if their lists still have the solution and
+// anything else, then range or divisibility at some one junction crosses out more.
+pub proof fn never_needs_a_guess(puzzle: Puzzle, lists: List<List<Int>>, other: List<Int>) {
+  require starts_from(lists, puzzle.nodes, puzzle.thermometers)
+  require is_pick(puzzle.solution, lists) and is_pick(other, lists) and other != puzzle.solution
+  claim not has_no_move(puzzle.nodes, lists)
 }
