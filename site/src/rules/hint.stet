@@ -20,7 +20,12 @@ pub fn hint_for(puzzle: Puzzle, grid: [Int?]) -> Hint? {
   // A hint only calls a mark a mistake if it is one.
   claim if result is some(:mistake(at)) { grid[at] is some(mark) and mark != puzzle.solution[at] }
 
-  // No step of a hint ever rules out the true temperature.
+  // And it never lets one pass.
+  claim every at, shown in grid {
+    if shown is some(mark) and mark != puzzle.solution[at] { result is some(:mistake(_)) }
+  }
+
+  // No step of a hint ever rules out the true temperature, in what it starts from or what it finds.
   claim if result is some(:chain(steps)) {
     every step in steps { is_true(step, puzzle.solution) }
   }
@@ -36,7 +41,9 @@ pub fn hint_for(puzzle: Puzzle, grid: [Int?]) -> Hint? {
 }
 
 spec fn is_true(step: Step, temperatures: [Int]) -> Bool {
-  temperatures.get(step.target()) is some(truth) and within(step.after, truth)
+  allows(step.before, temperatures)
+    and temperatures.get(step.target()) is some(truth)
+    and within(step.after, truth)
 }
 
 fn steps_of(moves: [Move], equations: [Equation], first: [Span]) -> List<Step> {
