@@ -6,6 +6,13 @@
 //
 // Its thermometers are on H and L.
 import test_tabs { BrowserTab, css }
+import ./rules/building { parse_address }
+import ./rules/generator { puzzle_at }
+import ./rules/puzzle { Puzzle }
+
+pub fn puzzle_named(slug: Str) -> Puzzle {
+  puzzle_at(parse_address(slug) else panic("no such puzzle"))
+}
 
 fn dial_id(letter: Str) -> Text {
   "#dial-{"ABCDEFGHJKLMNPQRSTUVWXYZ".find_bytes(letter) else panic("no such letter")}"
@@ -15,6 +22,17 @@ pub fn dial(letter: Str) -> Text { css(dial_id(letter)) }
 
 pub fn figure(tab: BrowserTab, letter: Str) -> Text {
   tab.texts(css("{dial_id(letter)} .figure"))[0]
+}
+
+// Where a dial stands in the drawing, written as a path would write it.
+pub fn place_of(tab: BrowserTab, at: Int) -> Text {
+  style = tab.attribute(css("#dial-{at}"), "style") else panic("a dial has no place")
+  "{setting(style, "--x")} {setting(style, "--y")}"
+}
+
+fn setting(style: Str, name: Str) -> Text {
+  (_, some(rest)) = style.cut_text("{name}: ") else panic("the style doesn't set that")
+  rest.cut(';').0
 }
 
 pub fn pencil(tab: BrowserTab, letter: Str, digits: Str) {
