@@ -1,5 +1,7 @@
-import test_tabs { css, open_tab, role }
-import ./player { dial, figure, pencil }
+import test_tabs { BrowserTab, css, open_tab, role }
+import ./player { dial, figure, pencil, place_of, puzzle_named }
+import ./rules/algebra { node_named }
+import ./rules/reader { Reader, Words, read_shorthand }
 
 with test_tabs
 
@@ -78,6 +80,43 @@ test "hints alone turn the water on in every building" {
   for _ in 0..tab.count(css(".unknown")) {
     tab.click("Hint")
     while tab.count(css(".advice")) > 0 { tab.click(css(".advice .primary")) }
+  }
+
+  expect tab.is_visible("The water's on!")
+}
+
+// The step that's on the screen. `places` has where each dial stands.
+fn words_shown(tab: BrowserTab, places: [Text]) -> Words {
+  lit = places.find_where(place => tab.count(css(".glow[d$='L{place}']")) > 0)
+  Words {
+    title: tab.texts(css(".advice h2"))[0].cut_text(" step").0,
+    junction: lit else panic("no pipes are lit"),
+    working: tab.texts(css(".working div")),
+    sentences: tab.texts(css(".advice p")),
+  }
+}
+
+test "what the page shows of each hint leads a careful reader to the number that it offers" {
+  set_time_limit(120s)
+  (tab, puzzle) = (open_tab("/?puzzle=tower-96"), puzzle_named("tower-96"))
+  places = List.filled_by(puzzle.nodes.size, at => place_of(tab, at))
+  while tab.count(css(".unknown")) > 0 {
+    grid = tab.texts(css(".dial .figure")).map(it => it.trim_suffix("°").to_int())
+    var reader = Reader(puzzle.nodes, grid)
+    tab.click("Hint")
+    letter = tab.texts(css(".advice h2"))[0].replace("You can work out ", "")
+    while not tab.has_text(css(".advice .primary"), "Pencil in") {
+      tab.click(css(".advice .primary"))
+      reader.follow(words_shown(tab, places))
+      tagged = tab.texts(css(".dial:has(.finding) .letter"))
+      expect tab.texts(css(".finding")).map(it => read_shorthand(it))
+        == tagged.map(it => reader.options[node_named(it)])
+    }
+
+    truth = puzzle.solution[node_named(letter)]
+    expect reader.options[node_named(letter)] == [truth]
+    tab.click("Pencil in {truth}°")
+    expect figure(tab, letter) == "{truth}°"
   }
 
   expect tab.is_visible("The water's on!")

@@ -1,5 +1,6 @@
 import test_tabs { css, open_tab }
-import ./player { dial, pencil }
+import ./player { dial, pencil, puzzle_named }
+import ./rules/plumbing { name_of }
 
 with test_tabs
 
@@ -38,4 +39,20 @@ test "a junction leaks while its numbers don't add up" {
   pencil(tab, "E", "30")
   expect tab.count(css(".leaking")) == 0
   expect tab.texts(css(".balanced .sum")) == ["20 = (10 + 30) ÷ 2"]
+}
+
+// In Tower No. 7, R feeds just V, which is (Q + 2L + 2R) / 5.
+test "in a tower, right numbers never leak, and a wrong third feed does" {
+  set_time_limit(120s)
+  (tab, puzzle) = (open_tab("/?puzzle=tower-7"), puzzle_named("tower-7"))
+  for at, temperature in puzzle.solution {
+    if puzzle.has_thermometer(at) or name_of(at) == "R" { continue }
+    pencil(tab, name_of(at), "{temperature}")
+    expect tab.count(css(".leaking")) == 0
+  }
+
+  expect tab.count(css(".unknown")) == 1
+  pencil(tab, "R", "11")
+  expect tab.texts(css(".dial.leaking .letter")) == ["R", "V"]
+  expect tab.texts(css(".sums .leaking small")) == ["Its average", "Feeds V"]
 }

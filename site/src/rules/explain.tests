@@ -2,7 +2,7 @@ import ./building { Address, Building }
 import ./equation { Reason, equations_of }
 import ./generator { puzzle_at }
 import ./puzzle { Puzzle }
-import ./reader { Reader, Words }
+import ./reader { Reader, Words, read_shorthand }
 import ./samples { hut }
 import ./span { between, either, exactly }
 
@@ -82,7 +82,10 @@ fn read_every_hint(puzzle: Puzzle, marks: [Int?]) {
   var grid: List<Int?> = marks
   while hint.hint_for(puzzle, grid) is some(:chain(steps)) {
     var reader = Reader(puzzle.nodes, grid)
-    for step in steps { reader.follow(words_of(step, puzzle.nodes)) }
+    for step in steps {
+      reader.follow(words_of(step, puzzle.nodes))
+      expect read_shorthand(shorthand(step.after)) == reader.options[step.target()]
+    }
 
     last = steps[steps.size - 1]
     expect reader.options[last.target()] == [last.after.low]

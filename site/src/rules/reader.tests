@@ -43,6 +43,16 @@ fn read_fact(phrase: Str) -> Fact {
   }
 }
 
+// Reads the tag that a hint puts on a dial, such as "25 55", "10–40" or "10 15 … 70".
+pub fn read_shorthand(tag: Str) -> List<Int> {
+  numbers = tag.replace("–", " ").replace(" …", "").words().list().map(it => read_number(it))
+  match numbers {
+    [low, high] if tag.contains("–") => Fact.from_to(low, high, 1).examples()
+    [low, next, high] if tag.contains("…") => Fact.from_to(low, high, next - low).examples()
+    else => numbers
+  }
+}
+
 // Reads "2×B is at least 80" as what it's about, and what it says.
 fn read_clause(clause: Str) -> (Text, Fact) {
   (subject, some(phrase)) = clause.cut_text(" is ") else panic("a clause has no verb")
