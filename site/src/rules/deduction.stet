@@ -90,6 +90,4 @@ pub proof fn keeps_the_truth(
   require balances(nodes, truth) and nodes.get(thought.junction) == thought.node
   require supposes(truth, thought, lists)
   claim not can_cross_out(thought, lists)
-
-  prove excess(thought.junction, thought.node, truth) == 0
 }

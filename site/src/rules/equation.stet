@@ -21,6 +21,7 @@ pub spec fn holds(equation: Equation, temperatures: [Int]) -> Bool {
   total_of([equation.target], temperatures) == total_of(equation.rest, temperatures)
 }
 
+// How much more the right side comes to than the left.
 spec fn gap(equation: Equation, temperatures: [Int]) -> Int {
   total_of(equation.rest, temperatures) - total_of([equation.target], temperatures)
 }
@@ -51,13 +52,10 @@ pub fn equations_of(nodes: [Node]) -> List<Equation> {
     if node.is_inlet() { continue }
     average = average_at(at, node)
     equations.push(average)
-    for place in 0..average.rest.size {
-      invariant every equation in equations { is_rearranged(equation, nodes) }
-
-      equations.push(average.solved_for(place))
-    }
+    for place in 0..average.rest.size { equations.push(average.solved_for(place)) }
   }
 
+  // Rearranging an average keeps it true.
   prove every temperatures: List<Int> {
     every equation in equations {
       if balances(nodes, temperatures) { holds(equation, temperatures) }
@@ -186,10 +184,6 @@ pub fn Equation.narrow(self, reason: Reason, spans: [Span], target: Span) -> Spa
   }
 
   total = @total(spans)
-  prove every lists: List<List<Int>> {
-    if covers(spans, lists) { encloses(total, @rest, lists) }
-  }
-
   kept = target.values().filter(n => match reason {
     :range => total.is_in_range(@target.times * n)
     :divisibility => total.is_in_step(@target.times * n)

@@ -45,10 +45,6 @@ pub fn next_round(equations: [Equation], spans: [Span]) -> List<Span> {
 
   var next: List<Span> = spans
   for equation in equations {
-    invariant every lists: List<List<Int>> {
-      if all_spent(equations, lists) and covers(spans, lists) { covers(next, lists) }
-    }
-
     at = equation.target.at
     if next[at].is_exact() { continue }
     in_range = equation.narrow(:range, spans, next[at])
@@ -111,6 +107,8 @@ pub fn fill(nodes: [Node], readings: [Int?], reach: Int) -> List<Int?> {
   }
 
   equations = equations_of(nodes)
+
+  // The equations can't tell such a player anything new.
   prove every lists: List<List<Int>> {
     every equation in equations {
       if has_no_move(nodes, lists) { is_spent(equation, lists) }

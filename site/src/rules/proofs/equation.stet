@@ -31,11 +31,14 @@ proof fn is_kept(
   junction = equation.junction
   at = if 0 <= equation.target.at < pick.size { equation.target.at } else { junction }
   thought = Thought { at, temperature: pick[at], junction, node: nodes[junction] }
+
+  // The player couldn't cross the target's temperature out.
   prove not can_cross_out(thought, lists)
   prove every other: List<Int> {
     if supposes(other, thought, lists) { within(total, gap(equation, other) + left) }
   }
 
+  // But they could have, if the left side were out of the total's range, or out of step with it.
   prove if not total.low <= left <= total.high { fails_by_range(thought, lists) }
   prove if not divides(total.step, left - total.low) {
     fails_by_divisor(thought, lists, total.step)
@@ -46,6 +49,7 @@ proof fn rearranged_holds(equation: Equation, nodes: [Node], temperatures: List<
   require is_rearranged(equation, nodes) and balances(nodes, temperatures)
   claim holds(equation, temperatures)
 
+  // The law leaves a junction no excess, and so leaves its equations no gap.
   prove excess(equation.junction, nodes[equation.junction], temperatures) == 0
   prove gap(equation, temperatures) == 0
 }
