@@ -78,7 +78,7 @@ expect shorthand(inlet) == "10 70" and shorthand(between(20, 40)) == "20–40"
 expect shorthand(between(2, 14).times(5)) == "10 15 … 70"
 
 // Follows hints to the end of a puzzle, and checks all that they say on the way.
-fn read_every_hint(puzzle: Puzzle, marks: [Int?]) {
+pub fn read_every_hint(puzzle: Puzzle, marks: [Int?]) {
   var grid: List<Int?> = marks
   while hint.hint_for(puzzle, grid) is some(:chain(steps)) {
     var reader = Reader(puzzle.nodes, grid)

@@ -22,8 +22,7 @@ fn run_water(nodes: [Node], hot_inlets: Int) -> List<Int>? {
   temperatures
 }
 
-test "trying every setting of the inlets finds just the puzzle's solution" {
-  made = puzzle_at(Address { building: each(Building.all), number: each(1, 2, 3, 4, 5, 6, 9999) })
+pub fn answers_by_trial(made: Puzzle) -> List<List<Int>> {
   settings = 2.pow(made.nodes.count(node => node.feeds.is_empty()))
   var answers = List<List<Int>>()
   for hot_inlets in 0..settings {
@@ -33,7 +32,12 @@ test "trying every setting of the inlets finds just the puzzle's solution" {
     }
   }
 
-  expect answers == [made.solution]
+  answers
+}
+
+test "trying every setting of the inlets finds just the puzzle's solution" {
+  made = puzzle_at(Address { building: each(Building.all), number: each(1, 2, 3, 4, 5, 6, 9999) })
+  expect answers_by_trial(made) == [made.solution]
 }
 
 test "a puzzle has no spare thermometer, and is as hard as its building says" {
@@ -48,7 +52,7 @@ test "a puzzle has no spare thermometer, and is as hard as its building says" {
 }
 
 // Range and divisibility fill the puzzle, but not with less depth, or with any thermometer gone.
-fn check_by_hand(made: Puzzle, depth: Int) {
+pub fn check_by_hand(made: Puzzle, depth: Int) {
   expect fill_by_hand(made.nodes, made.thermometers, depth) == made.solution.map(it => some(it))
   expect fill_by_hand(made.nodes, made.thermometers, depth - 1).has(none)
   for at, reading in made.thermometers {

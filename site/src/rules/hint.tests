@@ -25,7 +25,7 @@ test "plain arithmetic is offered before any cleverer reasoning" {
   expect steps.map(step => (step.target(), step.after.values())) == [(3, [40])]
 }
 
-fn is_solved_by_hints(puzzle: Puzzle) -> Bool {
+pub fn is_solved_by_hints(puzzle: Puzzle) -> Bool {
   var grid = copy puzzle.thermometers
   follow_hints(puzzle, edit grid)
   grid == puzzle.solution.map(it => some(it))
