@@ -19,18 +19,25 @@ It's written in Stet. Stet's pages are experimental, and this one has only been 
 
 These are proved by `stet prove`. The proofs cover calls that return, so they don't rule out a panic or an endless search.
 
-- **Every junction's temperature is a whole number that equals the weighted average of its feeds exactly.** Every inlet is 10° or 70°, and every thermometer tells the truth.
-- **A thermometer is removed only if range and divisibility reasoning can still fill every junction,** and every inlet too. That reasoning is the solver in `solver.stet`, whose only two moves are in `Equation.narrow`.
-- That reasoning never rules out a temperature that could be true. So a puzzle has just one solution in whole numbers from 10° to 70°.
-- A grid counts as finished if it's that solution, and not otherwise.
-- A hint only calls a mark wrong if it is, and no step of a hint rules out the true temperature.
+- **Every junction's temperature is a whole number that equals the weighted average of its feeds exactly.** A wide pipe counts twice, every inlet is 10° or 70°, and every thermometer tells the truth.
+- **A thermometer is removed only if range and divisibility reasoning can still fill every junction,** and every inlet too. `deduction.stet` defines those two moves apart from the solver. A player who lists each node's temperatures can always cross out another, by looking at one junction, until only the solution is left. A solver that needed trial and error couldn't pass this proof. It doesn't say how many moves a puzzle takes.
+- Neither those moves nor the solver ever rule out a temperature that could be true. So a puzzle has just one solution in whole numbers from 10° to 70°.
+- The grid has each thermometer's reading, and the player's marks elsewhere. It counts as finished if it's that solution, and not otherwise.
+- A junction is judged to leak just when it and all its feeds are filled in, and it isn't their weighted average. So right numbers never leak.
+- A hint points at a wrong mark whenever there is one, and never at a right one. No step of a hint rules out the true temperature. That a hint is found, and ends by settling a number, is only tested.
 
-These are only tested.
+The proofs stop at those values, and say nothing of how they're worded or drawn.
 
-- A wide pipe's weight is two. The proofs take the weights from the same table as the code does, so a separate model tries every setting of the inlets on a sample of puzzles.
-- Every address gives a puzzle, and hints alone lead to its solution. `slow/every_puzzle.sh` tries all 39,996, in a few minutes.
-- A puzzle has no thermometer to spare at its building's depth of reasoning, and can't be solved with less depth.
-- The wording of hints and sums, the leaks, the bathers' moods and all else that's drawn, including that a finished grid turns the water on.
+These are only tested, on a sample of each building by `stet test`, and on all 39,996 puzzles by `slow/every_puzzle.sh`. That takes about ten minutes, so run it after a change to the generator, the solver or the hints.
+
+- Every address gives a puzzle, and hints alone lead to its solution.
+- A puzzle has no thermometer to spare at its building's depth of reasoning, and can't be solved with less depth. A model that shares no code with the solver checks this (`by_hand.tests`).
+- Each sum in a hint is its junction's own, each reason is already known, and each "so" follows from the reasons that are given for it. A reader checks this from the pipes, the grid and the words alone (`reader.tests`). The script follows the hints from an empty grid, so hints for other grids are only sampled.
+
+These are only tested, on a few puzzles.
+
+- The drawn pipes, dials and bathers match the puzzle, in at least two puzzles of each building. A pipe's width is read from its class and its "×2" collar, so nothing checks how thick the style sheet makes it.
+- The page shows the sums, leaks and hints that were worked out, and a finished grid turns the water on.
 - Typing, Undo, notes, saving, links, two tabs at once, and the layout on a phone.
 
 To check it all, run `stet prove --thorough` and `stet test --thorough --scripts`.
@@ -46,6 +53,7 @@ To check it all, run `stet prove --thorough` and `stet test --thorough --scripts
 | In site/src | What it has |
 |-|-|
 | `rules/plumbing`, `puzzle`, `sheet` | The law of the pipes, a puzzle that can't break it, and the player's marks |
+| `rules/deduction` | What range and divisibility let a player cross out, for the proofs alone |
 | `rules/span`, `equation`, `solver` | Reasoning by range and divisibility |
 | `rules/building`, `plumber`, `generator` | Seeded puzzles |
 | `rules/hint`, `explain`, `sums` | Short chains of reasoning, and their words |
