@@ -62,6 +62,15 @@ test "two tabs share their marks, and neither can undo the other's" {
   expect one.address() == "/?puzzle=cottage-1"
 }
 
+// A tab that's frozen, or in the back/forward cache, doesn't hear what other tabs save.
+test "a tab that has missed another's mark doesn't write over it" {
+  tab = open_tab("/")
+  tab.store(:local, "shower-pipes", `{"sheets":{"cottage-1":{"marks":[[4,30]]}}}`, is_heard: false)
+  pencil(tab, "F", "50")
+  tab.reload()
+  expect figure(tab, "E") == "30°" and figure(tab, "F") == "50°"
+}
+
 test "the game can be played when what's saved is damaged" {
   tab = open_tab("/")
   tab.store(:local, "shower-pipes", each("soap", `{"sheets":{"cottage-1":{"marks":{"4":999}}}}`))
