@@ -136,7 +136,7 @@ pub fn press(at: Int) {
 
 // A run of typing in one note is undone as a whole.
 pub fn jot(note: Str) {
-  var next = copy @work
+  var next = newest_work()
   if note.is_empty() { _ = next.notes.swap_remove(@selected) } else { next.notes[@selected] = note }
   if @is_jotting { save(next) } else { record(next) }
   @is_jotting = true
@@ -146,27 +146,34 @@ pub fn start_over() { record(Sheet {}) }
 
 // A finished grid is locked, so that a stray key can't turn the water off.
 fn change(make_change: fn(edit Sheet)) {
+  var next = newest_work()
   if @is_finished { return }
-  var next = copy @work
   make_change(edit next)
   record(next)
 }
 
 // Saves a sheet as one step that can be undone.
 fn record(next: Sheet) {
-  if next == @work { return }
-  @history.record(@work)
+  before = newest_work()
+  if next == before { return }
+  @history.record(before)
   save(next)
 }
 
 pub fn step_back() {
-  var next = copy @work
+  var next = newest_work()
   if @history.undo(edit next) { save(next) }
 }
 
 pub fn step_forward() {
-  var next = copy @work
+  var next = newest_work()
   if @history.redo(edit next) { save(next) }
+}
+
+// A tab that was frozen hasn't heard what other tabs saved, so each change starts by catching up.
+fn newest_work() -> Sheet {
+  @saved.read_again()
+  @work
 }
 
 fn save(next: Sheet) {
