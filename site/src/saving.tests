@@ -73,7 +73,9 @@ test "a tab that has missed another's mark doesn't write over it" {
 
 test "the game can be played when what's saved is damaged" {
   tab = open_tab("/")
-  tab.store(:local, "shower-pipes", each("soap", `{"sheets":{"cottage-1":{"marks":{"4":999}}}}`))
+  misshapen = `{"sheets":{"cottage-1":{"marks":{"4":999}}}}`
+  too_hot = `{"sheets":{"cottage-1":{"marks":[[4,999]]}}}`
+  tab.store(:local, "shower-pipes", each("soap", misshapen, too_hot))
   tab.reload()
   expect figure(tab, "E") == "?"
   pencil(tab, "E", "30")
