@@ -26,6 +26,16 @@ test "starting over can be undone" {
   expect figure(tab, "E") == "30°" and figure(tab, "F") == "50°"
 }
 
+test "starting over can still be undone after a link is opened in another tab" {
+  tab = open_tab("/")
+  pencil(tab, "E", "30")
+  tab.click("Start over")
+  _ = open_tab("/?puzzle=hotel-2")
+  wait(1s)
+  tab.press("ctrl+z")
+  expect figure(tab, "E") == "30°"
+}
+
 test "each puzzle keeps its own marks, and Undo never reaches into another" {
   tab = open_tab("/")
   pencil(tab, "E", "30")
