@@ -1,7 +1,7 @@
 // Nothing that a player has written is lost, whatever they or another tab do next.
 import json
 import test_tabs { BrowserTab, open_tab }
-import ./player { dial, pencil }
+import ./player { dial, figure, pencil, pick, take_hint }
 import ./rules/building { Address }
 import ./rules/progress { Progress }
 import ./rules/sheet { Sheet }
@@ -14,14 +14,17 @@ type Deed = write | turn_inlet | jot | erase | take_hint | start_over | undo | r
 fn perform(tab: BrowserTab, deed: Deed) {
   match deed {
     :write => pencil(tab, "F", "50")
-    :turn_inlet => tab.double_click(dial("D"))
+    :turn_inlet => {
+      pick(tab, "D")
+      tab.click(dial("D"))
+    }
     :jot => {
       tab.click(dial("E"))
-      tab.type("Note", "even")
+      if figure(tab, "E") == "?" { tab.type("Note", "even") }
     }
     :erase => tab.press("backspace")
-    :take_hint => for label in ["Hint", "Show me how", "Pencil in 10°"] { tab.click(label) }
-    :start_over => tab.click("Start over")
+    :take_hint => take_hint(tab)
+    :start_over => if tab.is_enabled("Start over") { tab.click("Start over") }
     :undo => tab.click("Undo")
     :redo => tab.click("Redo")
   }
@@ -50,4 +53,52 @@ test "a mark and a note that this tab never heard of outlast any change that it 
   // Starting over is meant to clear the sheet, but Undo has to bring all of it back.
   if deed == :start_over { tab.click("Undo") }
   expect saved_sheet(tab).marks.get(9) == 25 and saved_sheet(tab).notes.get(6) == "10 40 70"
+}
+
+// What another tab can save without touching this tab's sheet.
+type Errand = visit | play | solve
+
+fn run_errand(tab: BrowserTab, errand: Errand, is_heard: Bool) {
+  var theirs = saved_progress(tab)
+  hotel = Address { building: :hotel }
+  match errand {
+    :visit => theirs.record_visit(hotel)
+    :play => theirs.sheets.get_or_insert(hotel.slug(), Sheet {}).marks[0] = 70
+    :solve => _ = theirs.solved.add(hotel.slug())
+  }
+
+  tab.store(:local, "shower-pipes", json.encode(theirs), is_heard: is_heard)
+}
+
+// Presses a button for as long as it can, and returns each sheet on the way.
+fn sheets_through(tab: BrowserTab, button: Str) -> List<Sheet> {
+  var sheets: List<Sheet> = [saved_sheet(tab)]
+  while tab.is_enabled(button) {
+    tab.click(button)
+    if sheets.last() != saved_sheet(tab) { sheets.push(saved_sheet(tab)) }
+  }
+
+  sheets
+}
+
+type Event = here(Deed) | elsewhere(errand: Errand, is_heard: Bool)
+type Events = List<Event> where it.size <= 7  // That's too few to finish the cottage.
+
+test "Undo and Redo pass through every sheet, whatever is done to other puzzles" (events: Events) {
+  set_time_limit(120s)
+  tab = open_tab("/")
+  pencil(tab, "J", "60")
+  var sheets: List<Sheet> = [Sheet {}, saved_sheet(tab)]
+  for event in events {
+    match event {
+      :here(:undo | :redo) => continue
+      :here(deed) => perform(tab, deed)
+      :elsewhere(errand, is_heard) => run_errand(tab, errand, is_heard)
+    }
+
+    if sheets.last() != saved_sheet(tab) { sheets.push(saved_sheet(tab)) }
+  }
+
+  expect sheets_through(tab, "Undo") == sheets.reversed()
+  expect sheets_through(tab, "Redo") == sheets
 }

@@ -35,9 +35,18 @@ fn setting(style: Str, name: Str) -> Text {
   rest.cut(';').0
 }
 
-pub fn pencil(tab: BrowserTab, letter: Str, digits: Str) {
+pub fn pick(tab: BrowserTab, letter: Str) {
   if tab.attribute(dial(letter), "aria-current") is none { tab.click(dial(letter)) }
+}
+
+pub fn pencil(tab: BrowserTab, letter: Str, digits: Str) {
+  pick(tab, letter)
   for digit in digits.chars { tab.press("{digit}") }
+}
+
+pub fn take_hint(tab: BrowserTab) {
+  tab.click("Hint")
+  while tab.count(css(".advice")) > 0 { tab.click(css(".advice .primary")) }
 }
 
 // Fills in all of Cottage No. 1 but K.
