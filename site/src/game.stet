@@ -15,9 +15,9 @@ pub table Refusal | message: Str {
 }
 
 pub var history = undo.History<Sheet>.new()
+var last_saved = Sheet {}
 
-// Once another tab has saved, Undo could erase that tab's work, so the history is dropped.
-live saved = storage.slot("shower-pipes", Progress {}, on.outside_change: @history.clear())
+live saved = storage.slot("shower-pipes", Progress {}, on.outside_change: drop_stale_history())
 live linked = parse_address(router.query("puzzle") else "")
 
 pub var address = @linked else @saved.value.last_visit()
@@ -176,8 +176,14 @@ fn newest_work() -> Sheet {
   @work
 }
 
+// Once another tab has changed this sheet, Undo could erase that tab's work.
+fn drop_stale_history() {
+  if @work != @last_saved { @history.clear() }
+}
+
 fn save(next: Sheet) {
   here = @address
+  @last_saved = next
   @saved.change(it => it.keep(here, next))
   stop_typing()
   if @is_finished { @saved.change(it => _ = it.solved.add(here.slug())) }

@@ -20,7 +20,9 @@ fn perform(tab: BrowserTab, deed: Deed) {
     }
     :jot => {
       tab.click(dial("E"))
-      if figure(tab, "E") == "?" { tab.type("Note", "even") }
+      if figure(tab, "E") != "?" { return }
+      tab.type("Note", "even")
+      tab.press("enter")
     }
     :erase => tab.press("backspace")
     :take_hint => take_hint(tab)
@@ -82,10 +84,9 @@ fn sheets_through(tab: BrowserTab, button: Str) -> List<Sheet> {
 }
 
 type Event = here(Deed) | elsewhere(errand: Errand, is_heard: Bool)
-type Events = List<Event> where it.size <= 7  // That's too few to finish the cottage.
+type Events = List<Event> where it.size <= 7
 
-test "Undo and Redo pass through every sheet, whatever is done to other puzzles" (events: Events) {
-  set_time_limit(120s)
+fn check_history(events: [Event]) {
   tab = open_tab("/")
   pencil(tab, "J", "60")
   var sheets: List<Sheet> = [Sheet {}, saved_sheet(tab)]
@@ -101,4 +102,16 @@ test "Undo and Redo pass through every sheet, whatever is done to other puzzles"
 
   expect sheets_through(tab, "Undo") == sheets.reversed()
   expect sheets_through(tab, "Redo") == sheets
+}
+
+test "Undo and Redo pass through every sheet, whatever is done to other puzzles" (events: Events) {
+  set_time_limit(120s)
+  check_history(events.filter(it => it != :here(:take_hint)))
+}
+
+// A hint's styles need Chromium, which is too slow for hundreds of runs.
+test "Undo and Redo pass through what a hint writes and rubs out" {
+  set_time_limit(120s)
+  hint = Event.here(:take_hint)
+  check_history([hint, :elsewhere(:play, true), :here(:turn_inlet), hint, :here(:jot), hint])
 }
