@@ -45,3 +45,24 @@ test "a run of typing is undone as a whole" {
   tab.click("Undo")
   expect tab.value("Note") == "" and figure(tab, "F") == "50°"
 }
+
+test "a note that's left, and then typed over, comes back with Undo" {
+  tab = open_tab("/")
+  tab.click(dial("E"))
+  tab.type("Note", "10 30 50")
+  tab.press("enter")
+  tab.type("Note", "x")
+  tab.click("Undo")
+  expect tab.value("Note") == "10 30 50"
+}
+
+test "typing that starts by retyping the old note is still a step of its own" {
+  tab = open_tab("/")
+  tab.click(dial("E"))
+  tab.type("Note", "3")
+  pencil(tab, "F", "50")
+  tab.click(dial("E"))
+  tab.type("Note", "30")
+  tab.click("Undo")
+  expect tab.value("Note") == "3" and figure(tab, "F") == "50°"
+}
