@@ -1,7 +1,7 @@
 // Nothing that a player has written is lost, whatever they or another tab do next.
 import json
 import test_tabs { BrowserTab, open_tab }
-import ./player { dial, figure, pencil, pick, take_hint }
+import ./player { dial, pencil, pick, take_hint }
 import ./rules/building { Address }
 import ./rules/progress { Progress }
 import ./rules/sheet { Sheet }
@@ -9,7 +9,7 @@ import ./rules/sheet { Sheet }
 with test_tabs
 
 // Each way to change the sheet of Cottage No. 1.
-type Deed = write | turn_inlet | jot | erase | take_hint | start_over | undo | redo
+type Deed = write | turn_inlet | jot | jot_more | erase | take_hint | start_over | undo | redo
 
 fn perform(tab: BrowserTab, deed: Deed) {
   match deed {
@@ -18,18 +18,20 @@ fn perform(tab: BrowserTab, deed: Deed) {
       pick(tab, "D")
       tab.click(dial("D"))
     }
-    :jot => {
-      tab.click(dial("E"))
-      if figure(tab, "E") != "?" { return }
-      tab.type("Note", "even")
-      tab.press("enter")
-    }
+    :jot => write_note(tab, "3")
+    :jot_more => write_note(tab, "30")
     :erase => tab.press("backspace")
     :take_hint => take_hint(tab)
     :start_over => if tab.is_enabled("Start over") { tab.click("Start over") }
     :undo => tab.click("Undo")
     :redo => tab.click("Redo")
   }
+}
+
+fn write_note(tab: BrowserTab, note: Str) {
+  pick(tab, "K")
+  tab.type("Note", note)
+  tab.press("enter")
 }
 
 fn saved_progress(tab: BrowserTab) -> Progress {
@@ -45,7 +47,7 @@ test "a mark and a note that this tab never heard of outlast any change that it 
   tab.click("Undo")
 
   var theirs = saved_progress(tab)
-  theirs.sheets["cottage-1"].marks[9] = 25
+  theirs.sheets["cottage-1"].marks[1] = 70
   theirs.sheets["cottage-1"].notes[6] = "10 40 70"
   tab.store(:local, "shower-pipes", json.encode(theirs), is_heard: false)
 
@@ -54,7 +56,7 @@ test "a mark and a note that this tab never heard of outlast any change that it 
 
   // Starting over is meant to clear the sheet, but Undo has to bring all of it back.
   if deed == :start_over { tab.click("Undo") }
-  expect saved_sheet(tab).marks.get(9) == 25 and saved_sheet(tab).notes.get(6) == "10 40 70"
+  expect saved_sheet(tab).marks.get(1) == 70 and saved_sheet(tab).notes.get(6) == "10 40 70"
 }
 
 // What another tab can save without touching this tab's sheet.
