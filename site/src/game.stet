@@ -138,6 +138,8 @@ pub fn press(at: Int) {
 pub fn jot(note: Str) {
   var next = newest_work()
   if note.is_empty() { _ = next.notes.swap_remove(@selected) } else { next.notes[@selected] = note }
+  if next == @work { return }
+
   if @is_jotting { save(next) } else { record(next) }
   @is_jotting = true
 }
@@ -178,7 +180,9 @@ fn newest_work() -> Sheet {
 
 // Once another tab has changed this sheet, Undo could erase that tab's work.
 fn drop_stale_history() {
-  if @work != @last_saved { @history.clear() }
+  if @work == @last_saved { return }
+  @history.clear()
+  @is_jotting = false
 }
 
 fn save(next: Sheet) {

@@ -36,6 +36,7 @@ view NoteField() {
       autocomplete="off"
       placeholder="10 40 70, 25-40, even…"
       value={game.work.notes.get(game.selected) else ""}
+      on.focus={game.stop_typing()}
       on.input={game.jot(value)}
       on.keydown.enter.prevent={leave()}
       on.keydown.escape={leave()}
