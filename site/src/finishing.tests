@@ -1,5 +1,5 @@
 import test_tabs { css, open_tab, wait }
-import ./player { dial, figure, nearly_finish, pencil }
+import ./player { dial, figure, finish, nearly_finish, pencil }
 
 with test_tabs
 
@@ -47,4 +47,13 @@ test "a building that's played again is counted once" {
     tab.click("Play this one again")
     expect figure(tab, "K") == "?" and tab.count(css(".current, .spray")) == 0
   }
+}
+
+test "the keyboard can step back past a finished puzzle" {
+  tab = open_tab("/?puzzle=cottage-2")
+  finish(tab, "cottage-2")
+  tab.click("Next puzzle")
+  tab.press_in("Previous number", "enter")
+  tab.press("enter")
+  expect tab.address() == "/?puzzle=cottage-1"
 }

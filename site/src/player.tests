@@ -8,6 +8,7 @@
 import test_tabs { BrowserTab, css }
 import ./rules/building { parse_address }
 import ./rules/generator { puzzle_at }
+import ./rules/plumbing { name_of }
 import ./rules/puzzle { Puzzle }
 
 pub fn puzzle_named(slug: Str) -> Puzzle {
@@ -52,4 +53,11 @@ pub fn take_hint(tab: BrowserTab) {
 // Fills in all of Cottage No. 1 but K.
 pub fn nearly_finish(tab: BrowserTab) {
   for mark in "A10 B70 C10 D70 E30 F50 G40 J60".words() { pencil(tab, mark[..1], mark[1..]) }
+}
+
+pub fn finish(tab: BrowserTab, slug: Str) {
+  puzzle = puzzle_named(slug)
+  for at, temperature in puzzle.solution {
+    if not puzzle.has_thermometer(at) { pencil(tab, name_of(at), "{temperature}") }
+  }
 }
