@@ -1,4 +1,4 @@
-import test_tabs { css, open_tab, wait }
+import test_tabs { css, open_tab, role, wait }
 import ./player { dial, figure, finish, nearly_finish, pencil }
 
 with test_tabs
@@ -56,4 +56,26 @@ test "the keyboard can step back past a finished puzzle" {
   tab.press_in("Previous number", "enter")
   tab.press("enter")
   expect tab.address() == "/?puzzle=cottage-1"
+}
+
+test "however a finished puzzle is reached, the focus stays where the player put it" {
+  set_time_limit(120s)
+  tab = open_tab("/?puzzle=cottage-2")
+  finish(tab, "cottage-2")
+  (way_out, way_back) = each(
+    ("Previous number", "Next number"),
+    ("Next number", "Previous number"),
+    ("Next puzzle", "Puzzle No."),
+    (role(:tab, "Hotel"), role(:tab, "Cottage")),
+  )
+  tab.click(way_out)
+  tab.focus(way_back)
+  if each(true, false) {
+    tab.back()
+  } else {
+    if way_back == "Puzzle No." { tab.type(way_back, "2") }
+    tab.press("enter")
+  }
+
+  expect tab.is_visible("The water's on!") and tab.is_focused(way_back)
 }
