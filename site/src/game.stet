@@ -30,6 +30,9 @@ pub live verdicts = List.filled_by(@grid.size, at => sheet.verdict_at(@puzzle.no
 pub live is_finished = sheet.is_finished(@puzzle, @grid)
 pub live solved_count = @saved.value.solved.size
 
+// A puzzle that was already finished when it opened has no history.
+pub live has_just_finished = @is_finished and @history.can_undo()
+
 // Until the player chooses a node, the first thermometer is selected, since that's where to start.
 var chosen: Int? = none
 pub live selected = @chosen else @puzzle.thermometers.find_where(it => it is not none) else 0

@@ -10,7 +10,7 @@ pub view Finale() {
     </p>
     <p class="muted">"You've plumbed {game.solved_count.with_noun("building", "buildings")}."</p>
     <div class="row">
-      <button class="primary" autofocus on.click={game.visit(game.address.next_door())}>
+      <button class="primary" autofocus={game.has_just_finished} on.click={game.visit(game.address.next_door())}>
         "Next puzzle"<Icon name={icons.arrow_right}/>
       </button>
       <button class="ghost" on.click={game.start_over()}>"Play this one again"</button>
