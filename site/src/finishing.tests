@@ -27,6 +27,16 @@ test "a finished grid ignores stray keys and presses, and is still finished afte
   expect tab.is_visible("The water's on!")
 }
 
+test "Enter after the last number lets the water run, and the next puzzle is a Tab away" {
+  tab = open_tab("/")
+  finish(tab, "cottage-1")
+  tab.press("enter")
+  wait(5s)
+  expect tab.count(css(".spray")) == 4
+  tab.press("tab")
+  expect tab.is_focused("Next puzzle")
+}
+
 test "the next puzzle is dry, even if the water was still on its way down" {
   tab = open_tab("/")
   nearly_finish(tab)

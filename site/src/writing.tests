@@ -60,6 +60,13 @@ test "an inlet is set by its buttons, by its keys, or by pressing it again" {
   expect figure(tab, "B") == "10°"
 }
 
+test "Enter after an inlet's number leaves that number" {
+  tab = open_tab("/")
+  pencil(tab, "A", "10")
+  tab.press("enter")
+  expect figure(tab, "A") == "10°"
+}
+
 test "the arrow keys move the selection and the focus" {
   tab = open_tab("/")
   for (key, letter) in [("up", "E"), ("right", "F"), ("down", "J"), ("left", "H"), ("left", "H")] {
