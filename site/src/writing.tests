@@ -67,6 +67,19 @@ test "Enter after an inlet's number leaves that number" {
   expect figure(tab, "A") == "10°"
 }
 
+test "Enter after a typed temperature changes nothing, whichever control had the focus" {
+  set_time_limit(120s)
+  tab = open_tab("/")
+  (letter, keys, written) =
+    each(("E", "31", "31°"), ("A", "70", "70°"), ("A", "h", "70°"), ("A", "c", "10°"))
+  pencil(tab, letter, "10")
+  tab.focus(each(dial(letter), dial("B"), "Erase", "Undo", "Start over", "Next number"))
+  pencil(tab, letter, keys)
+  before = tab.screen()
+  tab.press("enter")
+  expect tab.screen() == before and figure(tab, letter) == written
+}
+
 test "the arrow keys move the selection and the focus" {
   tab = open_tab("/")
   for (key, letter) in [("up", "E"), ("right", "F"), ("down", "J"), ("left", "H"), ("left", "H")] {
