@@ -28,7 +28,10 @@ pub fn press(event: KeyEvent) {
     "ArrowRight" => move(:right)
     "Backspace" | "Delete" => game.erase()
     "Escape" => if game.tens is none { coach.close() } else { game.stop_typing() }
-    else => game.type_digit(event.key.to_int() else return)
+    else => {
+      game.type_digit(event.key.to_int() else return)
+      follow_typing()
+    }
   }
 
   event.prevent_default()
@@ -36,13 +39,20 @@ pub fn press(event: KeyEvent) {
 
 fn obey(order: Order) {
   match order {
-    :make_cold => game.write(cold)
-    :make_hot => game.write(hot)
+    :make_cold | :make_hot => {
+      game.write(if order == :make_hot { hot } else { cold })
+      follow_typing()
+    }
     :note => if game.can_jot { Window.focus("note") }
     :hint => coach.ask()
     :undo => game.step_back()
     :redo => game.step_forward()
   }
+}
+
+// The focus goes to the dial that's typed in, so that an Enter afterward doesn't press some button.
+fn follow_typing() {
+  if not game.is_finished { Window.focus("dial-{game.selected}") }
 }
 
 fn move(direction: Direction) {

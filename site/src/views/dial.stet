@@ -29,6 +29,8 @@ pub view Dial(at: Int) {
     aria-current={if @is_selected { "true" }}
     tabindex={if @is_selected { 0 } else { -1 }}
     on.click={game.press(at)}
+    // People end a number with Enter, so that mustn't turn an inlet as a press does.
+    on.keydown.enter.prevent={game.select(at)}
   >
     <span class="letter">{name_of(at)}</span>
     if @is_selected and game.tens is some(tens) {

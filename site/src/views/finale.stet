@@ -2,7 +2,7 @@ import icons { Icon }
 import ../game
 
 pub view Finale() {
-  <section class="panel" aria-labelledby="finale">
+  <section class="panel" aria-labelledby="finale" tabindex="-1" autofocus={game.has_just_finished}>
     <h2 id="finale">"The water's on!"</h2>
     <p>
       "Every junction adds up. Now that you know what reaches each shower, you've fitted it with "
@@ -10,7 +10,7 @@ pub view Finale() {
     </p>
     <p class="muted">"You've plumbed {game.solved_count.with_noun("building", "buildings")}."</p>
     <div class="row">
-      <button class="primary" autofocus={game.has_just_finished} on.click={game.visit(game.address.next_door())}>
+      <button class="primary" on.click={game.visit(game.address.next_door())}>
         "Next puzzle"<Icon name={icons.arrow_right}/>
       </button>
       <button class="ghost" on.click={game.start_over()}>"Play this one again"</button>
