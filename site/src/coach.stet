@@ -1,6 +1,6 @@
 // The hint that's open, and how much of it the player has asked to see.
 import ./game
-import ./rules/hint { Hint, Step, hint_for }
+import ./rules/hint { Hint, Step, answer_of, hint_for }
 import ./rules/span { Span }
 
 var is_open = false
@@ -19,12 +19,13 @@ pub fn finding_at(at: Int) -> Span? {
 
 // Asking again shows more of the same hint.
 pub fn ask() {
+  if game.is_finished { return }
   if @is_open { @steps_shown = min(@steps_shown + 1, @steps.size) }
   @is_open = true
   match @advice {
     some(:mistake(at)) => game.select(at)
-    some(:chain(chain)) => game.select(chain[chain.size - 1].target())
-    none => close()
+    some(:chain(chain)) => game.select(answer_of(chain).at)
+    none => panic("an unfinished grid has a hint")
   }
 }
 
@@ -37,9 +38,9 @@ pub fn follow() {
       game.erase()
     }
     :chain(chain) => {
-      last = chain[chain.size - 1]
-      game.select(last.target())
-      game.write(last.after.low)
+      answer = answer_of(chain)
+      game.select(answer.at)
+      game.write(answer.temperature)
     }
   }
 }

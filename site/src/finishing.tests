@@ -21,6 +21,7 @@ test "a finished grid ignores stray keys and presses, and is still finished afte
   nearly_finish(tab)
   pencil(tab, "K", "2533")
   tab.press("backspace")
+  tab.press("?")
   tab.double_click(dial("A"))
   tab.reload()
   expect figure(tab, "K") == "25°" and figure(tab, "A") == "10°"

@@ -40,6 +40,22 @@ pub fn hint_for(puzzle: Puzzle, grid: [Int?]) -> Hint? {
   :chain(steps_of(moves, equations, spans))
 }
 
+// The node that a chain settles, and the number to pencil in there.
+pub data Answer { at: Int, temperature: Int }
+
+pub fn answer_of(steps: [Step]) -> Answer {
+  // True steps never lead to a wrong number.
+  claim every temperatures: List<Int> {
+    if every step in steps { is_true(step, temperatures) } {
+      temperatures.get(result.at) == result.temperature
+    }
+  }
+
+  last = steps[steps.size - 1]
+  temperature = last.after.value() else panic("a chain ends by settling a node")
+  Answer { at: last.target(), temperature }
+}
+
 spec fn is_true(step: Step, temperatures: [Int]) -> Bool {
   allows(step.before, temperatures)
     and temperatures.get(step.target()) is some(truth)

@@ -23,6 +23,7 @@ expect hint_for(hut_puzzle(), [70, 10, 70, 40, 30, 35]) is none
 test "plain arithmetic is offered before any cleverer reasoning" {
   steps = chain_for(hut_puzzle(), [none, none, none, none, 30, 35])
   expect steps.map(step => (step.target(), step.after.values())) == [(3, [40])]
+  expect answer_of(steps) == Answer { at: 3, temperature: 40 }
 }
 
 pub fn is_solved_by_hints(puzzle: Puzzle) -> Bool {

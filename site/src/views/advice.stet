@@ -2,7 +2,7 @@ import icons { Icon }
 import ../coach
 import ../game
 import ../rules/explain
-import ../rules/hint { Hint, Step }
+import ../rules/hint { Hint, Step, answer_of }
 import ../rules/plumbing { name_of }
 
 pub view Advice(advice: Hint) {
@@ -36,7 +36,7 @@ view Mistake(at: Int) {
 }
 
 view Chain(steps: [Step]) {
-  live last = steps[steps.size - 1]
+  live answer = answer_of(steps)
   live is_told = coach.steps_shown >= steps.size
 
   if steps.get(coach.steps_shown - 1) is some(step) {
@@ -46,7 +46,7 @@ view Chain(steps: [Step]) {
     </h2>
     <Explanation step={step}/>
   } else {
-    <h2>"You can work out {name_of(@last.target())}"</h2>
+    <h2>"You can work out {name_of(@answer.at)}"</h2>
     <p>
       "Start with the pipes that meet at {name_of(steps[0].equation.junction)}. "
       "It takes {steps.size.with_noun("step", "steps")}."
@@ -55,7 +55,7 @@ view Chain(steps: [Step]) {
   <div class="row">
     <button class="primary" on.click={if @is_told { follow() } else { coach.ask() }}>
       if @is_told {
-        "Pencil in {@last.after.low}°"
+        "Pencil in {@answer.temperature}°"
       } else if coach.steps_shown == 0 {
         "Show me how"
       } else {
