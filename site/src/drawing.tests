@@ -82,6 +82,24 @@ test "each collar sits on the middle of its own pipe" with test_tabs {
   }
 }
 
+// Feels for the edge of an upright pipe with the pointer, since a bounding box leaves out strokes.
+fn half_thickness(tab: BrowserTab, x: Int, y: Int) -> Int {
+  var offset = 0
+  loop {
+    tab.point_at(css(".board > svg"), F64(x + offset), F64(y))
+    if tab.count(css(".pipe:hover")) == 0 { return offset }
+    offset += 1
+  }
+}
+
+// In Tower No. 3, a wide pipe runs straight down from G, and a narrow one from D.
+test "a wide pipe is drawn at least half as thick again as a narrow one" with test_tabs {
+  set_time_limit(120s)
+  tab = open_tab("/?puzzle=tower-3")
+  (wide, narrow) = (half_thickness(tab, 270, 295), half_thickness(tab, 456, 232))
+  expect narrow > 0 and 2 * wide >= 3 * narrow
+}
+
 test "the dials show a puzzle's inlets and thermometers, and no other temperature" with test_tabs {
   set_time_limit(120s)
   slug = each(slugs)

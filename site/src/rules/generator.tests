@@ -1,3 +1,5 @@
+import codec
+import sha256
 import ./by_hand { fill_by_hand }
 import ./plumbing { Node }
 
@@ -85,4 +87,24 @@ test "an address always gives the same puzzle" {
   tower = puzzle_at(Address { building: :tower, number: 3 })
   expect tower.solution[18..] == [15, 22, 35, 53, 65]
   expect tower.thermometers[18..] == [none, 22, none, none, 65]
+}
+
+// Sums up the pipes and thermometers of a building's first hundred puzzles.
+fn fingerprint(building: Building) -> Text {
+  var text = ""
+  for number in 1..=100 {
+    made = puzzle_at(Address { building, number })
+    for at, node in made.nodes {
+      feeds = node.feeds.map(pipe => "{pipe.from} {pipe.width.name}").join(" ")
+      text.add("{node.row} {node.column} {made.thermometers[at] else 0} {feeds}\n")
+    }
+  }
+
+  codec.hex(sha256.sha256(text)[..6])
+}
+
+test "the first hundred puzzles of each building are those that players have marks on" {
+  set_time_limit(120s)
+  expect Building.all.map(fingerprint)
+    == ["1c2f8178e27d", "69651e0ba3dd", "cc428b4f3a53", "c475ee3aed7f"]
 }
