@@ -1,5 +1,5 @@
 import test_tabs { BrowserTab, css, open_tab, role }
-import ./player { dial, figure, pencil, place_of, puzzle_named }
+import ./player { dial, figure, pencil, place_of, puzzle_named, take_hint }
 import ./rules/algebra { node_named }
 import ./rules/reader { Reader, Words, read_shorthand }
 
@@ -77,10 +77,7 @@ test "a hint closes when the grid or the puzzle changes" {
 test "hints alone turn the water on in every building" {
   set_time_limit(120s)
   tab = open_tab("/?puzzle={each("cottage", "guesthouse", "hotel", "tower")}-2")
-  for _ in 0..tab.count(css(".unknown")) {
-    tab.click("Hint")
-    while tab.count(css(".advice")) > 0 { tab.click(css(".advice .primary")) }
-  }
+  for _ in 0..tab.count(css(".unknown")) { take_hint(tab) }
 
   expect tab.is_visible("The water's on!")
 }
