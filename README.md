@@ -7,9 +7,16 @@ It's written in Stet. Stet's pages are experimental, and this one has only been 
     stet run --watch    # serves it at http://127.0.0.1:8080, and needs Node 22.15 or later
     stet release        # writes the site to site/dist
 
+## Questions for the owner
+
+- **Should Start over ask first?** It and "Play this one again" rely on Undo, which ends when the player reloads or opens another puzzle.
+- **Are marks worth sturdier storage?** They're all under one key. A browser that's killed can lose a minute of them, and two tabs that save in the same instant can lose one change. One damaged entry sets aside every puzzle's marks, under `shower-pipes.unread`. A record for each puzzle would limit all three, but today's saves would have to be moved.
+- **What should typing 85 do?** The 8 is refused, and then the 5 starts a new number and clears the message. Waiting for both digits would refuse 85 whole, but would spoil a number that's typed after a stray 8.
+- **May Cottages repeat?** Of the 9,999, 5,881 differ, and the first repeat is No. 52, which is No. 35. Ending that would change puzzles that have links and saved marks.
+
 ## How to play
 
-- Pick a dial and type two digits, or use the keypad. An inlet has Cold and Hot buttons. An empty junction can hold a note.
+- Pick a dial and type two digits, or use the keypad. An inlet has Cold and Hot buttons. An empty junction can hold a note. A click or Space on a selected inlet turns it, and Enter leaves it as it is.
 - The panel lists each sum that the selected dial is part of. A junction leaks when its numbers don't add up.
 - **Hint** first says where to look. Ask for more, and it explains the range or the divisibility a step at a time. If one of your marks is wrong, it points at that instead.
 - There are four buildings, with 9,999 numbered puzzles in each. The hardest reasoning in a Cottage looks one junction deep, in a Guesthouse two, in a Hotel three and in a Tower four. A Cottage has few possible layouts, so some of its puzzles repeat.
@@ -24,7 +31,7 @@ These are proved by `stet prove`. The proofs cover calls that return, so they do
 - Neither those moves nor the solver ever rule out a temperature that could be true. So a puzzle has just one solution in whole numbers from 10° to 70°.
 - The grid has each thermometer's reading, and the player's marks elsewhere. It counts as finished if it's that solution, and not otherwise.
 - A junction is judged to leak just when it and all its feeds are filled in, and it isn't their weighted average. So right numbers never leak.
-- A hint points at a wrong mark whenever there is one, and never at a right one. No step of a hint rules out the true temperature. That a hint is found, and ends by settling a number, is only tested.
+- A hint points at a wrong mark whenever there is one, and never at a right one. No step of a hint rules out the true temperature, and the number that it offers is the true one. That it ends by settling a number is checked on every call, and that a hint is found is only tested.
 
 The proofs stop at those values, and say nothing of how they're worded or drawn.
 
@@ -36,9 +43,10 @@ These are only tested, on a sample of each building by `stet test`, and on all 3
 
 These are only tested, on a few puzzles.
 
-- The drawn pipes, dials and bathers match the puzzle, in at least two puzzles of each building. A pipe's width is read from its class and its "×2" collar, so nothing checks how thick the style sheet makes it.
+- The drawn pipes, dials and bathers match the puzzle, in at least two puzzles of each building. A pipe's width is read from its class and its "×2" collar, and one pipe of each width is measured on the screen.
 - The page shows the sums, leaks and hints that were worked out, and a finished grid turns the water on.
-- Typing, Undo, notes, saving, links, two tabs at once, and the layout on a phone.
+- Undo and Redo retrace each change, until another tab changes the same puzzle. A tab that has missed another's save doesn't write over it (`keeping.tests`).
+- Typing, the focus, notes, saving, links, and the layout on a phone.
 
 To check it all, run `stet prove --thorough` and `stet test --thorough --scripts`.
 
@@ -46,7 +54,7 @@ To check it all, run `stet prove --thorough` and `stet test --thorough --scripts
 
 - A bather shivers under 40° and is scalded over it. That's a true clue, but the solver and the hints never use it.
 - Solving a puzzle doesn't change its temperatures, so at the end each shower gets a mixer of its own, which is why the bathers cheer up.
-- Links and saved marks name a puzzle by its building and number. A change to the generator or the solver can give those a different puzzle, and a test pins two of them to warn of that.
+- Links and saved marks name a puzzle by its building and number. A change to the generator or the solver can give those a different puzzle, and a test pins the first hundred of each building to warn of that.
 
 ## The code
 
