@@ -11,12 +11,13 @@ It's written in Stet. Stet's pages are experimental, and this one has only been 
 
 - **Should Start over ask first?** It and "Play this one again" rely on Undo, which ends when the player reloads or opens another puzzle.
 - **Are marks worth sturdier storage?** They're all under one key. A browser that's killed can lose a minute of them, and two tabs that save in the same instant can lose one change. One damaged entry sets aside every puzzle's marks, under `shower-pipes.unread`. A record for each puzzle would limit all three, but today's saves would have to be moved.
-- **What should typing 85 do?** The 8 is refused, and then the 5 starts a new number and clears the message. Waiting for both digits would refuse 85 whole, but would spoil a number that's typed after a stray 8.
 - **May Cottages repeat?** Of the 9,999, 5,881 differ, and the first repeat is No. 52, which is No. 35. Ending that would change puzzles that have links and saved marks.
 
 ## How to play
 
 - Pick a dial and type two digits, or use the keypad. An inlet has Cold and Hot buttons. An empty junction can hold a note. A click or Space on a selected inlet turns it, and Enter leaves it as it is.
+- Digits always go in pairs. A first digit that can't begin a temperature for that dial shows as any other does ("8_"), and the reason appears at once. The second digit ends the number, which is refused whole and writes nothing. The reason stays until you type again or move on, and Enter on the same dial is neither. A thermometer only ever shows its reading.
+- The page can't tell a stray digit from half a number, so a stray digit pairs with the next unless you take it back. Backspace, Erase, Escape, Enter and picking a dial each drop a half number.
 - The panel lists each sum that the selected dial is part of. A junction leaks when its numbers don't add up.
 - **Hint** first says where to look. Ask for more, and it explains the range or the divisibility a step at a time. If one of your marks is wrong, it points at that instead.
 - There are four buildings, with 9,999 numbered puzzles in each. The hardest reasoning in a Cottage looks one junction deep, in a Guesthouse two, in a Hotel three and in a Tower four. A Cottage has few possible layouts, so some of its puzzles repeat.

@@ -40,7 +40,7 @@ pub live is_on_inlet = @puzzle.nodes[@selected].is_inlet()
 pub live can_write = not @puzzle.has_thermometer(@selected)
 pub live can_jot = not @is_on_inlet and @grid[@selected] is none
 
-// Every temperature has two digits, so the first waits here for the second.
+// Digits go in pairs, so the first waits here for the second, even if it's already refused.
 pub var tens: Int? = none
 pub var refusal: Refusal? = none
 var is_jotting = false
@@ -84,6 +84,11 @@ pub fn select(at: Int) {
   stop_typing()
 }
 
+// Staying on a dial isn't moving on, so a refused number's reason outlasts an Enter after it.
+pub fn pick(at: Int) {
+  if at != @selected or @tens is not none { select(at) }
+}
+
 pub fn stop_typing() {
   @tens = none
   @refusal = none
@@ -95,7 +100,7 @@ pub fn type_digit(digit: Int) {
   if @tens is some(tens) { return write(10 * tens + digit) }
 
   @refusal = refusal_of(10 * digit)
-  if @refusal is none { @tens = digit }
+  @tens = digit
 }
 
 pub fn write(number: Int) {
@@ -127,7 +132,7 @@ pub fn erase() {
 
 // A press on an inlet that's already selected turns it from empty to cold, to hot and back.
 pub fn press(at: Int) {
-  if at != @selected or not @is_on_inlet { return select(at) }
+  if at != @selected or not @is_on_inlet { return pick(at) }
 
   stop_typing()
   match @grid[at] {

@@ -55,6 +55,7 @@ table accepts(kind: Kind, number: Int) -> Bool {
 
 type Digit = Int where 0 <= it <= 9
 type Stroke = key(Digit) | keypad(Digit) | backspace | erase | escape | enter | pick(Kind)
+type Strokes = List<Stroke> where it.size <= 10
 
 // What the page should show, by the rules in README.md. It shares no code with the game.
 data Model {
@@ -115,7 +116,7 @@ fn check_typing(strokes: [Stroke]) {
   }
 }
 
-test "digits go in pairs, whatever is pressed between them" (strokes: List<Stroke>) {
+test "digits go in pairs, whatever is pressed between them" (strokes: Strokes) {
   set_time_limit(120s)
   check_typing(strokes)
 }

@@ -26,10 +26,10 @@ test "half a number is dropped when the player moves on, and the old mark stays"
 test "an impossible temperature is refused, with the reason" {
   tab = open_tab("/")
   pencil(tab, "E", "30")
-  pencil(tab, "E", each("71", "8", "0"))
+  pencil(tab, "E", each("71", "85", "05"))
   expect figure(tab, "E") == "30°"
   expect tab.is_visible("A temperature is from 10° to 70°.")
-  pencil(tab, "A", each("4", "15"))
+  pencil(tab, "A", each("40", "15"))
   expect figure(tab, "A") == "?"
   expect tab.is_visible("An inlet is either 10° or 70°.")
 }

@@ -30,10 +30,10 @@ pub view Dial(at: Int) {
     tabindex={if @is_selected { 0 } else { -1 }}
     on.click={game.press(at)}
     // People end a number with Enter, so that mustn't turn an inlet as a press does.
-    on.keydown.enter.prevent={game.select(at)}
+    on.keydown.enter.prevent={game.pick(at)}
   >
     <span class="letter">{name_of(at)}</span>
-    if @is_selected and game.tens is some(tens) {
+    if @is_selected and not @is_metered and game.tens is some(tens) {
       <span class="figure">"{tens}_"</span>
     } else if @shown is some(temperature) {
       <span class="figure">"{temperature}°"</span>
