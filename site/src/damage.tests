@@ -1,6 +1,10 @@
 // Damage to one puzzle's saved marks costs no other puzzle anything.
+import json
 import test_tabs { BrowserTab, open_blank_tab }
-import ./player { figure, pencil }
+import ./player { figure, pencil, saved_progress }
+import ./rules/building { Address }
+import ./rules/progress { Progress }
+import ./rules/sheet { Sheet }
 
 with test_tabs
 
@@ -26,5 +30,70 @@ test "a damaged Cottage No. 2 costs Cottage No. 1 and the solved buildings nothi
   for mark in "A10 B70 C10 D70 G40 J60 K25".words() { pencil(tab, mark[..1], mark[1..]) }
 
   expect tab.is_visible("You've plumbed 3 buildings.")
+  expect tab.stored(:local, "shower-pipes.unread") == text
+}
+
+table Damage   | entry: Str {
+  too_hot      | `{"marks":[[4,999]]}`
+  too_long     | `{"marks":[[99999999999999999999,30]]}`
+  fraction     | `{"marks":[[4,30.5]]}`
+  half_a_mark  | `{"marks":[[5,50],[4]]}`
+  marked_twice | `{"marks":[[4,30],[4,40]]}`
+  named_twice  | `{"marks":[[4,30]],"marks":[]}`
+  misshapen    | `{"marks":{"4":30}}`
+  bad_note     | `{"marks":[[4,30]],"notes":[[5,7]]}`
+  word         | `"soap"`
+  list         | `[]`
+  nothing      | `null`
+}
+
+// A save of `progress` that has `entry` in place of one puzzle's sheet.
+fn save_with(take progress: Progress, address: Address, entry: Str) -> Text {
+  progress.sheets[address.slug()] = Sheet {}
+  name = "{json.quote(address.slug())}:"
+  json.encode(progress).replace(name + json.encode(Sheet {}), name + entry)
+}
+
+// How the page comes upon the damage.
+type Meeting = opening | hearing | marking | moving_on
+
+test "any damage to any puzzle costs just that puzzle's sheet, however the page meets it" (
+  played: List<(Address, Sheet)>,
+  solved: List<Address>,
+  victim: Address,
+  damage: Damage,
+  meeting: Meeting,
+) {
+  set_time_limit(120s)
+  var expected = Progress { solved: Set.of(solved.map(it => it.slug())) }
+  for (address, work) in played {
+    expected.keep(address, work)
+    expected.record_visit(address)
+  }
+
+  expected.record_visit(Address {})
+  text = save_with(expected, victim, damage.entry)
+  tab = open_with(if meeting == :opening { text } else { json.encode(expected) })
+  if meeting != :opening {
+    tab.store(:local, "shower-pipes", text, is_heard: meeting == :hearing)
+  }
+
+  expected.keep(victim, Sheet {})
+
+  if meeting is :opening | :hearing {
+    expect figure(tab, "E")
+      == (expected.sheet_at(Address {}).marks.get(4).map(it => "{it}°") else "?")
+  }
+
+  if meeting == :moving_on {
+    tab.click("Next number")
+    expected.record_visit(Address { number: 2 })
+  } else {
+    pencil(tab, "F", "50")
+    expected.sheets.get_or_insert("cottage-1", Sheet {}).marks[5] = 50
+  }
+
+  tab.reload()
+  expect saved_progress(tab) == expected
   expect tab.stored(:local, "shower-pipes.unread") == text
 }

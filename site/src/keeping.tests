@@ -1,9 +1,8 @@
 // Nothing that a player has written is lost, whatever they or another tab do next.
 import json
 import test_tabs { BrowserTab, open_tab }
-import ./player { dial, pencil, pick, take_hint }
+import ./player { dial, pencil, pick, saved_progress, take_hint }
 import ./rules/building { Address }
-import ./rules/progress { Progress }
 import ./rules/sheet { Sheet }
 
 with test_tabs
@@ -32,10 +31,6 @@ fn write_note(tab: BrowserTab, note: Str) {
   pick(tab, "K")
   tab.type("Note", note)
   tab.press("enter")
-}
-
-fn saved_progress(tab: BrowserTab) -> Progress {
-  json.decode<Progress>(tab.stored(:local, "shower-pipes") else panic("nothing is saved"))
 }
 
 fn saved_sheet(tab: BrowserTab) -> Sheet { saved_progress(tab).sheet_at(Address {}) }

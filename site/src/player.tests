@@ -5,10 +5,12 @@
 //   H = (A + E) / 2 = 20   J = (B + F) / 2 = 60   K = (C + G) / 2 = 25   L = (G + D) / 2 = 55
 //
 // Its thermometers are on H and L.
+import json
 import test_tabs { BrowserTab, css }
 import ./rules/building { parse_address }
 import ./rules/generator { puzzle_at }
 import ./rules/plumbing { name_of }
+import ./rules/progress { Progress }
 import ./rules/puzzle { Puzzle }
 
 pub fn puzzle_named(slug: Str) -> Puzzle {
@@ -60,4 +62,8 @@ pub fn finish(tab: BrowserTab, slug: Str) {
   for at, temperature in puzzle.solution {
     if not puzzle.has_thermometer(at) { pencil(tab, name_of(at), "{temperature}") }
   }
+}
+
+pub fn saved_progress(tab: BrowserTab) -> Progress {
+  json.decode<Progress>(tab.stored(:local, "shower-pipes") else panic("nothing is saved"))
 }
