@@ -10,7 +10,6 @@ It's written in Stet. Stet's pages are experimental, and this one has only been 
 ## Questions for the owner
 
 - **Should Start over ask first?** It and "Play this one again" rely on Undo, which ends when the player reloads or opens another puzzle.
-- **Are marks worth sturdier storage?** They're all under one key. A browser that's killed can lose a minute of them, and two tabs that save in the same instant can lose one change. One damaged entry sets aside every puzzle's marks, under `shower-pipes.unread`. A record for each puzzle would limit all three, but today's saves would have to be moved.
 - **May Cottages repeat?** Of the 9,999, 5,881 differ, and the first repeat is No. 52, which is No. 35. Ending that would change puzzles that have links and saved marks.
 
 ## How to play
@@ -22,6 +21,16 @@ It's written in Stet. Stet's pages are experimental, and this one has only been 
 - **Hint** first says where to look. Ask for more, and it explains the range or the divisibility a step at a time. If one of your marks is wrong, it points at that instead.
 - There are four buildings, with 9,999 numbered puzzles in each. The hardest reasoning in a Cottage looks one junction deep, in a Guesthouse two, in a Hotel three and in a Tower four. A Cottage has few possible layouts, so some of its puzzles repeat.
 - The address, such as `?puzzle=hotel-12`, gives a friend the same puzzle. Your marks are saved in the browser.
+
+## What's saved
+
+The browser keeps each puzzle's marks and notes, the solved puzzles and the last visit to each building, under `shower-pipes`.
+
+- When one puzzle's marks or notes can't be read, only that puzzle opens empty, and all the rest is kept. Damage among the solved puzzles or the visits likewise costs just those entries.
+- If nothing can be made of the save, as when it's no longer JSON, the game starts empty.
+- Either way, a copy of the damaged save is set aside under `shower-pipes.unread`, or `shower-pipes.unread.2` if that's taken.
+- A tab that was open before the damage loses nothing that it had read. At its next change it takes in what can be read, and fills in the rest from what it remembers.
+- A browser that's killed may lose its last minute, and two tabs that save in the same instant may lose one change.
 
 ## The rules that it keeps
 

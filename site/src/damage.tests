@@ -1,6 +1,6 @@
 // Damage to one puzzle's saved marks costs no other puzzle anything.
 import json
-import test_tabs { BrowserTab, open_blank_tab }
+import test_tabs { BrowserTab, open_blank_tab, open_tab, role, wait }
 import ./player { figure, pencil, saved_progress }
 import ./rules/building { Address }
 import ./rules/progress { Progress }
@@ -31,6 +31,67 @@ test "a damaged Cottage No. 2 costs Cottage No. 1 and the solved buildings nothi
 
   expect tab.is_visible("You've plumbed 3 buildings.")
   expect tab.stored(:local, "shower-pipes.unread") == text
+}
+
+test "the page and each building reopen where the player left off, even in the damaged puzzle" {
+  tab = open_with(`{"sheets":{"hotel-4":"soap"},"visits":["cottage-7","hotel-4"]}`)
+  expect tab.address() == "/?puzzle=hotel-4"
+  tab.click(role(:tab, "Cottage"))
+  expect tab.address() == "/?puzzle=cottage-7"
+}
+
+const soapy = `{"sheets":{"cottage-1":{"marks":[[4,30]]},"cottage-2":"soap"}}`
+
+test "damage to another puzzle leaves two open tabs their marks, and Undo" {
+  (one, other) = (open_tab("/"), open_tab("/"))
+  pencil(one, "E", "30")
+  one.store(:local, "shower-pipes", soapy, is_heard: each(true, false))
+  wait(1s)
+  expect figure(one, "E") == "30°" and figure(other, "E") == "30°"
+  one.click("Undo")
+  wait(1s)
+  expect figure(one, "E") == "?" and figure(other, "E") == "?"
+}
+
+test "a tab that was open before the damage keeps the marks that it had read" {
+  tab = open_tab("/")
+  pencil(tab, "E", "30")
+  text = each("soap", `{"sheets":{"cottage-1":{"marks":[[4,999]]}}}`)
+  tab.store(:local, "shower-pipes", text, is_heard: each(true, false))
+  pencil(tab, "F", "50")
+  tab.reload()
+  expect figure(tab, "E") == "30°" and figure(tab, "F") == "50°"
+}
+
+test "Undo doesn't erase another tab's mark that's found in a damaged save" {
+  tab = open_tab("/")
+  pencil(tab, "F", "50")
+  tab.store(:local, "shower-pipes", soapy, is_heard: false)
+  tab.click("Undo")
+  expect figure(tab, "E") == "30°" and tab.is_disabled("Undo")
+}
+
+test "later damage doesn't replace the copy that was set aside" {
+  tab = open_with(soapy)
+  tab.store(:local, "shower-pipes", "soap")
+  tab.reload()
+  expect tab.stored(:local, "shower-pipes.unread") == soapy
+  expect tab.stored(:local, "shower-pipes.unread.2") == "soap"
+}
+
+test "the rest of a damaged save can be played when nothing can be saved" {
+  tab = open_blank_tab()
+  tab.store(:local, "shower-pipes", soapy)
+  tab.set_storage_full(true)
+  tab.visit("/")
+  pencil(tab, "F", "50")
+  pencil(tab, "G", "40")
+  expect ["E", "F", "G"].map(letter => figure(tab, letter)) == ["30°", "50°", "40°"]
+  tab.set_storage_full(false)
+  pencil(tab, "J", "60")
+  tab.reload()
+  expect ["E", "F", "G", "J"].map(letter => figure(tab, letter)) == ["30°", "50°", "40°", "60°"]
+  expect tab.stored(:local, "shower-pipes.unread") == soapy
 }
 
 table Damage   | entry: Str {
@@ -73,16 +134,16 @@ test "any damage to any puzzle costs just that puzzle's sheet, however the page 
 
   expected.record_visit(Address {})
   text = save_with(expected, victim, damage.entry)
-  tab = open_with(if meeting == :opening { text } else { json.encode(expected) })
+  tab = if meeting == :opening { open_with(text) } else { open_tab("/") }
   if meeting != :opening {
     tab.store(:local, "shower-pipes", text, is_heard: meeting == :hearing)
   }
 
   expected.keep(victim, Sheet {})
 
-  if meeting is :opening | :hearing {
-    expect figure(tab, "E")
-      == (expected.sheet_at(Address {}).marks.get(4).map(it => "{it}°") else "?")
+  if meeting == :opening {
+    mark = expected.sheet_at(Address {}).marks.get(4)
+    expect figure(tab, "E") == (mark.map(it => "{it}°") else "?")
   }
 
   if meeting == :moving_on {

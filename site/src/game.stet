@@ -14,13 +14,15 @@ pub table Refusal | message: Str {
   out_of_range    | "A temperature is from 10° to 70°."
 }
 
+const save_key = "shower-pipes"
+
 pub var history = undo.History<Sheet>.new()
 var last_saved = Sheet {}
 
-live saved = storage.slot("shower-pipes", Progress {}, on.outside_change: drop_stale_history())
+live saved = storage.slot(save_key, Progress {}, on.outside_change: drop_stale_history())
 live linked = parse_address(router.query("puzzle") else "")
 
-pub var address = @linked else @saved.value.last_visit()
+pub var address = @linked else (@saved.found else salvaged()).last_visit()
 
 pub live work = @saved.value.sheet_at(@address)
 pub live is_untouched = @work == Sheet {}
@@ -69,6 +71,7 @@ task remember_visit {
   restart on @address
 
   here = @address
+  catch_up()
   @saved.change(it => it.record_visit(here))
 }
 
@@ -180,10 +183,27 @@ pub fn step_forward() {
   if @history.redo(edit next) { save(next) }
 }
 
-// A tab that was frozen hasn't heard what other tabs saved, so each change starts by catching up.
 fn newest_work() -> Sheet {
-  @saved.read_again()
+  catch_up()
   @work
+}
+
+// A tab that was frozen hasn't heard what other tabs saved, so each change starts by catching up.
+fn catch_up() {
+  @saved.read_again()
+
+  // The slot reads none of a damaged save, and sets it aside when it's replaced. After a failed save
+  // the damaged one is still there, but is older than this tab's marks.
+  if @saved.is_unreadable and not @saved.has_failed {
+    @saved.set(salvaged())
+    drop_stale_history()
+  }
+}
+
+fn salvaged() -> Progress {
+  var known = @saved.value
+  if Storage.get(:local, save_key) is some(text) { known.salvage(text) }
+  known
 }
 
 // Once another tab has changed this sheet, Undo could erase that tab's work.

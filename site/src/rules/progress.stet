@@ -36,3 +36,27 @@ pub fn Progress.last_visit_to(self, kind: Building) -> Address {
 }
 
 fn Progress.visited(self) -> List<Address> { @visits.filter_map(slug => parse_address(slug)) }
+
+// Takes in all that can be read of a damaged save, and leaves the rest as it was. Each sheet is
+// read whole, or not at all.
+pub fn Progress.salvage(edit self, text: Str) {
+  // One entry that repeats a name, or is nested too deep, mustn't fail the whole text.
+  options = json.Options { allow_duplicates: true, keep_deeper_raw: true }
+  save = json.parse_with(text, options) catch _ { return }
+
+  if save.at("sheets").as_object() is some(entries) {
+    known = replace(edit @sheets, Map())
+    for entry in entries {
+      readable = json.try_decode<Sheet>(entry.value.json())
+      @sheets[entry.name] = readable else known.get(entry.name) else continue
+    }
+  }
+
+  for slug in save.at("solved").as_list() else json.no_items {
+    _ = @solved.add(slug.as_text() else continue)
+  }
+
+  for slug in save.at("visits").as_list() else json.no_items {
+    @record_visit(parse_address(slug.as_text() else continue) else continue)
+  }
+}
