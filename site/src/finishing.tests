@@ -60,6 +60,13 @@ test "a building that's played again is counted once" {
   }
 }
 
+test "the finale's buttons leave the focus on the selected dial" {
+  tab = open_tab("/")
+  finish(tab, "cottage-1")
+  tab.press_in(each("Next puzzle", "Play this one again"), "enter")
+  expect tab.is_focused(css(".dial[aria-current]"))
+}
+
 test "the keyboard can step back past a finished puzzle" {
   tab = open_tab("/?puzzle=cottage-2")
   finish(tab, "cottage-2")
