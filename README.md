@@ -19,6 +19,7 @@ It's written in Stet. Stet's pages are experimental, and this one has only been 
 - The page can't tell a stray digit from half a number, so a stray digit pairs with the next unless you take it back. Backspace, Erase, Escape, Enter and picking a dial each drop a half number.
 - The panel lists each sum that the selected dial is part of. A junction leaks when its numbers don't add up.
 - **Hint** first says where to look. Ask for more, and it explains the range or the divisibility a step at a time. If one of your marks is wrong, it points at that instead.
+- When "Previous step" goes, at a hint's first step, the focus moves to "Next step". After "Next puzzle" or "Play this one again", it's on the selected dial.
 - There are four buildings, with 9,999 numbered puzzles in each. The hardest reasoning in a Cottage looks one junction deep, in a Guesthouse two, in a Hotel three and in a Tower four. A Cottage has few possible layouts, so some of its puzzles repeat.
 - The address, such as `?puzzle=hotel-12`, gives a friend the same puzzle. Your marks are saved in the browser.
 

@@ -5,6 +5,7 @@ import ./rules/span { Span }
 
 var is_open = false
 pub var steps_shown = 0
+pub live can_go_back = @steps_shown > 1
 
 pub live advice: Hint? = if @is_open { hint_for(game.puzzle, game.grid) } else { none }
 live steps: List<Step> = if @advice is some(:chain(chain)) { chain } else { [] }

@@ -92,6 +92,8 @@ pub fn pick(at: Int) {
   if at != @selected or @tens is not none { select(at) }
 }
 
+pub fn focus_dial() { Window.focus("dial-{@selected}") }
+
 pub fn stop_typing() {
   @tens = none
   @refusal = none

@@ -52,10 +52,10 @@ fn obey(order: Order) {
 
 // The focus goes to the dial that's typed in, so that an Enter afterward doesn't press some button.
 fn follow_typing() {
-  if not game.is_finished { Window.focus("dial-{game.selected}") }
+  if not game.is_finished { game.focus_dial() }
 }
 
 fn move(direction: Direction) {
   game.select(cursor.moved(game.puzzle.nodes, game.selected, direction))
-  Window.focus("dial-{game.selected}")
+  game.focus_dial()
 }

@@ -29,6 +29,12 @@ fn follow() {
   if not game.is_finished { Window.focus("hint") }
 }
 
+// "Previous step" goes at the first step, so it hands the focus to "Next step".
+fn go_back() {
+  coach.go_back()
+  if not coach.can_go_back { Window.focus("next-step") }
+}
+
 view Mistake(at: Int) {
   <h2>"Something's wrong"</h2>
   <p>"The temperature that you've pencilled in at {name_of(at)} can't fit the thermometers."</p>
@@ -53,7 +59,7 @@ view Chain(steps: [Step]) {
     </p>
   }
   <div class="row">
-    <button class="primary" on.click={if @is_told { follow() } else { coach.ask() }}>
+    <button id="next-step" class="primary" on.click={if @is_told { follow() } else { coach.ask() }}>
       if @is_told {
         "Pencil in {@answer.temperature}°"
       } else if coach.steps_shown == 0 {
@@ -62,8 +68,8 @@ view Chain(steps: [Step]) {
         "Next step"
       }
     </button>
-    if coach.steps_shown > 1 {
-      <button class="ghost" on.click={coach.go_back()}>"Previous step"</button>
+    if coach.can_go_back {
+      <button class="ghost" on.click={go_back()}>"Previous step"</button>
     }
   </div>
 }

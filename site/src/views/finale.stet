@@ -10,10 +10,21 @@ pub view Finale() {
     </p>
     <p class="muted">"You've plumbed {game.solved_count.with_noun("building", "buildings")}."</p>
     <div class="row">
-      <button class="primary" on.click={game.visit(game.address.next_door())}>
+      <button class="primary" on.click={next_puzzle()}>
         "Next puzzle"<Icon name={icons.arrow_right}/>
       </button>
-      <button class="ghost" on.click={game.start_over()}>"Play this one again"</button>
+      <button class="ghost" on.click={play_again()}>"Play this one again"</button>
     </div>
   </section>
+}
+
+// Both buttons go with the finale, so they hand the focus to the board.
+fn next_puzzle() {
+  game.visit(game.address.next_door())
+  game.focus_dial()
+}
+
+fn play_again() {
+  game.start_over()
+  game.focus_dial()
 }

@@ -26,8 +26,6 @@ pub view Workbench() {
 }
 
 view NoteField() {
-  fn leave() { Window.focus("dial-{game.selected}") }
-
   <label>
     <small>"Note"</small>
     <input
@@ -38,8 +36,8 @@ view NoteField() {
       value={game.work.notes.get(game.selected) else ""}
       on.focus={game.stop_typing()}
       on.input={game.jot(value)}
-      on.keydown.enter.prevent={leave()}
-      on.keydown.escape={leave()}
+      on.keydown.enter.prevent={game.focus_dial()}
+      on.keydown.escape={game.focus_dial()}
     />
   </label>
 }
