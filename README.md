@@ -7,11 +7,6 @@ It's written in Stet. Stet's pages are experimental, and this one has only been 
     stet run --watch    # serves it at http://127.0.0.1:8080, and needs Node 22.15 or later
     stet release        # writes the site to site/dist
 
-## Questions for the owner
-
-- **Should Start over ask first?** It and "Play this one again" rely on Undo, which ends when the player reloads or opens another puzzle.
-- **May Cottages repeat?** Of the 9,999, 5,881 differ, and the first repeat is No. 52, which is No. 35. Ending that would change puzzles that have links and saved marks.
-
 ## How to play
 
 - Pick a dial and type two digits, or use the keypad. An inlet has Cold and Hot buttons. An empty junction can hold a note. A click or Space on a selected inlet turns it, and Enter leaves it as it is.
@@ -20,7 +15,9 @@ It's written in Stet. Stet's pages are experimental, and this one has only been 
 - The panel lists each sum that the selected dial is part of. A junction leaks when its numbers don't add up.
 - **Hint** first says where to look. Ask for more, and it explains the range or the divisibility a step at a time. If one of your marks is wrong, it points at that instead.
 - When "Previous step" goes, at a hint's first step, the focus moves to "Next step". After "Next puzzle" or "Play this one again", it's on the selected dial.
-- There are four buildings, with 9,999 numbered puzzles in each. The hardest reasoning in a Cottage looks one junction deep, in a Guesthouse two, in a Hotel three and in a Tower four. A Cottage has few possible layouts, so some of its puzzles repeat.
+- **Start over** asks first, and names the open puzzle. "Keep them" has the focus, and Escape means the same. It changes nothing, and leaves an open hint at its step. "Rub them out" clears that puzzle's marks and notes as one step of Undo, and leaves the focus on the selected dial. While the question is open the game's keys do nothing, and if another puzzle opens, it closes unanswered.
+- "Play this one again" doesn't ask, since the puzzle stays counted as solved.
+- There are four buildings, with 9,999 numbered puzzles in each. The hardest reasoning in a Cottage looks one junction deep, in a Guesthouse two, in a Hotel three and in a Tower four. A Cottage has few possible layouts, so Cottages may repeat: 5,881 of them differ.
 - The address, such as `?puzzle=hotel-12`, gives a friend the same puzzle. Your marks are saved in the browser.
 
 ## What's saved
