@@ -1,4 +1,5 @@
 import site
+import widgets/dialog
 import widgets/tabs
 import widgets/tooltips
 import ./coach
@@ -29,6 +30,7 @@ view Page() {
         </aside>
       </tabs.Panel>
     </main>
+    <dialog.ConfirmDialog/>
     <tooltips.Tooltips/>
   </div>
 }

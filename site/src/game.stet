@@ -2,6 +2,7 @@
 import router
 import storage
 import extra/undo
+import widgets/dialog
 import ./rules/building { Address, Building, parse_address }
 import ./rules/generator { puzzle_at }
 import ./rules/plumbing { Temperature, cold, hot }
@@ -76,6 +77,7 @@ task remember_visit {
 }
 
 fn open(to: Address) {
+  start_over.stop()  // Its question was about the puzzle that's being left.
   @address = to
   @history.clear()
   @chosen = none
@@ -157,7 +159,27 @@ pub fn jot(note: Str) {
   @is_jotting = true
 }
 
-pub fn start_over() { record(Sheet {}) }
+pub action start_over() {
+  skip if running
+
+  question = "Rub out all your marks and notes in {@address.title()}?"
+  if await dialog.confirm(
+    question,
+    accept: "Rub them out",
+    decline: "Keep them",
+    is_destructive: true,
+  ) {
+    rub_out()
+  }
+}
+
+fn rub_out() {
+  record(Sheet {})
+  focus_dial()
+}
+
+// This doesn't ask, since the puzzle stays counted as solved.
+pub fn play_again() { record(Sheet {}) }
 
 // A finished grid is locked, so that a stray key can't turn the water off.
 fn change(make_change: fn(edit Sheet)) {
@@ -194,8 +216,8 @@ fn newest_work() -> Sheet {
 fn catch_up() {
   @saved.read_again()
 
-  // The slot reads none of a damaged save, and sets it aside when it's replaced. After a failed save
-  // the damaged one is still there, but is older than this tab's marks.
+  // The slot reads none of a damaged save, and sets it aside when it's replaced. After a failed
+  // save the damaged one is still there, but is older than this tab's marks.
   if @saved.is_unreadable and not @saved.has_failed {
     @saved.set(salvaged())
     drop_stale_history()

@@ -1,7 +1,7 @@
 // Nothing that a player has written is lost, whatever they or another tab do next.
 import json
 import test_tabs { BrowserTab, open_tab }
-import ./player { dial, pencil, pick, saved_progress, take_hint }
+import ./player { dial, pencil, pick, saved_progress, start_over, take_hint }
 import ./rules/building { Address }
 import ./rules/sheet { Sheet }
 
@@ -21,7 +21,7 @@ fn perform(tab: BrowserTab, deed: Deed) {
     :jot_more => write_note(tab, "30")
     :erase => tab.press("backspace")
     :take_hint => take_hint(tab)
-    :start_over => if tab.is_enabled("Start over") { tab.click("Start over") }
+    :start_over => if tab.is_enabled("Start over") { start_over(tab) }
     :undo => tab.click("Undo")
     :redo => tab.click("Redo")
   }

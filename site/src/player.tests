@@ -52,6 +52,11 @@ pub fn take_hint(tab: BrowserTab) {
   while tab.count(css(".advice")) > 0 { tab.click(css(".advice .primary")) }
 }
 
+pub fn start_over(tab: BrowserTab) {
+  tab.click("Start over")
+  tab.click("Rub them out")
+}
+
 // Fills in all of Cottage No. 1 but K.
 pub fn nearly_finish(tab: BrowserTab) {
   for mark in "A10 B70 C10 D70 E30 F50 G40 J60".words() { pencil(tab, mark[..1], mark[1..]) }

@@ -1,5 +1,5 @@
 import test_tabs { open_tab, role, wait }
-import ./player { figure, pencil }
+import ./player { figure, pencil, start_over }
 
 with test_tabs
 
@@ -20,7 +20,7 @@ test "starting over can be undone" {
   tab = open_tab("/")
   pencil(tab, "E", "30")
   pencil(tab, "F", "504")
-  tab.click("Start over")
+  start_over(tab)
   expect figure(tab, "E") == "?" and figure(tab, "F") == "?"
   tab.click("Undo")
   expect figure(tab, "E") == "30°" and figure(tab, "F") == "50°"
@@ -29,7 +29,7 @@ test "starting over can be undone" {
 test "starting over can still be undone after a link is opened in another tab" {
   tab = open_tab("/")
   pencil(tab, "E", "30")
-  tab.click("Start over")
+  start_over(tab)
   _ = open_tab("/?puzzle=hotel-2")
   wait(1s)
   tab.press("ctrl+z")

@@ -18,6 +18,8 @@ pub data Address { building: Building = :cottage, number: Number = 1 }
 
 pub fn Address.slug(self) -> Text { "{@building.name}-{@number}" }
 
+pub fn Address.title(self) -> Text { "{@building.title} No. {@number}" }
+
 pub fn parse_address(slug: Str) -> Address? {
   (name, some(digits)) = slug.cut('-') else return none
   Address { building: try Building.from_name(name), number: try Number.of(try digits.to_int()) }

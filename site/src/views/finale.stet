@@ -25,6 +25,6 @@ fn next_puzzle() {
 }
 
 fn play_again() {
-  game.start_over()
+  game.play_again()
   game.focus_dial()
 }

@@ -21,7 +21,7 @@ pub view House(address: Address) {
     <path class="roof" d={roof(address.building, @width)}/>
     <g class="sign" transform="translate({@width / 2} 41)">
       <rect x="-88" y="-13" width="176" height="26" rx="13"/>
-      <text y="5">"{address.building.title} No. {address.number}"</text>
+      <text y="5">{address.title()}</text>
     </g>
   </g>
 }
