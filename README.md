@@ -40,6 +40,7 @@ These are proved by `stet prove`. The proofs cover calls that return, so they do
 - The grid has each thermometer's reading, and the player's marks elsewhere. It counts as finished if it's that solution, and not otherwise.
 - A junction is judged to leak just when it and all its feeds are filled in, and it isn't their weighted average. So right numbers never leak.
 - A hint points at a wrong mark whenever there is one, and never at a right one. No step of a hint rules out the true temperature, and the number that it offers is the true one. That it ends by settling a number is checked on every call, and that a hint is found is only tested.
+- Start over rubs out only after the player has said yes. That it's in the puzzle that the question named, and that nothing else changes meanwhile, is only tested.
 
 The proofs stop at those values, and say nothing of how they're worded or drawn.
 

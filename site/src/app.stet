@@ -14,6 +14,9 @@ import ./views/workbench { Workbench }
 
 const config = site.Config { base: "./" }
 
+// Start over rubs out nothing until the player agrees.
+claim before game.rub_out() { dialog.confirm returned true }
+
 view Page() {
   <div class="page" on.keydown={keys.press(event)}>
     <Masthead/>
