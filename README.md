@@ -55,6 +55,10 @@ These are only tested, on a few puzzles.
 - The drawn pipes, dials and bathers match the puzzle, in at least two puzzles of each building. A pipe's width is read from its class and its "×2" collar, and one pipe of each width is measured on the screen.
 - The page shows the sums, leaks and hints that were worked out, and a finished grid turns the water on.
 - Undo and Redo retrace each change, until another tab changes the same puzzle. A tab that has missed another's save doesn't write over it (`keeping.tests`).
+- A refused number writes nothing, and has no effect on the next. A model checks drawn keystrokes, and every number from 00 to 99 on each kind of dial (`refusing.tests`).
+- Damage to one puzzle's saved marks costs no other puzzle anything, on drawn saves (`damage.tests`).
+- Start over's question names its puzzle, keeps the keys from the game, and closes when another puzzle opens (`starting_over.tests`).
+- Each button of a hint or the finale leaves the focus on a button (`focus.tests`).
 - Typing, the focus, notes, saving, links, and the layout on a phone.
 
 To check it all, run `stet prove --thorough` and `stet test --thorough --scripts`.
@@ -74,6 +78,7 @@ To check it all, run `stet prove --thorough` and `stet test --thorough --scripts
 | `rules/span`, `equation`, `solver` | Reasoning by range and divisibility |
 | `rules/building`, `plumber`, `generator` | Seeded puzzles |
 | `rules/hint`, `explain`, `sums` | Short chains of reasoning, and their words |
+| `rules/progress` | What's saved, and what can be salvaged when it's damaged |
 | `game`, `coach`, `keys` | The page's state |
 | `views/` | The drawing and the panels, each with its own style sheet |
 
