@@ -13,12 +13,31 @@ It's written in Stet. Stet's pages are experimental, and this one has only been 
 - Digits always go in pairs. A first digit that can't begin a temperature for that dial shows as any other does ("8_"), and the reason appears at once. The second digit ends the number, which is refused whole and writes nothing. The reason stays until you type again or move on, and Enter on the same dial is neither. A thermometer only ever shows its reading.
 - The page can't tell a stray digit from half a number, so a stray digit pairs with the next unless you take it back. Backspace, Erase, Escape, Enter and picking a dial each drop a half number.
 - The panel lists each sum that the selected dial is part of. A junction leaks when its numbers don't add up.
-- **Hint** first says where to look. Ask for more, and it explains the range or the divisibility a step at a time. If one of your marks is wrong, it points at that instead.
+- **Hint** first says where to look. Ask for more, and it explains the range or the divisibility a step at a time. If one of your marks or shortlists is wrong, it points at that instead.
 - When "Previous step" goes, at a hint's first step, the focus moves to "Next step". After "Next puzzle" or "Play this one again", it's on the selected dial.
 - **Start over** asks first, and names the open puzzle. "Keep them" has the focus, and Escape means the same. It changes nothing, and leaves an open hint at its step. "Rub them out" clears that puzzle's marks and notes as one step of Undo, and leaves the focus on the selected dial. While the question is open the game's keys do nothing, and if another puzzle opens, it closes unanswered.
 - "Play this one again" doesn't ask, since the puzzle stays counted as solved.
 - There are four buildings, with 9,999 numbered puzzles in each. The hardest reasoning in a Cottage looks one junction deep, in a Guesthouse two, in a Hotel three and in a Tower four. A Cottage has few possible layouts, so Cottages may repeat: 5,881 of them differ.
 - The address, such as `?puzzle=hotel-12`, gives a friend the same puzzle. Your marks are saved in the browser.
+
+## Notes and shortlists
+
+A note has up to 200 characters, and the field keeps your own text. It's a **shortlist** if each of its parts, between spaces or commas, is one of these:
+
+- a temperature from 10 to 70, with or without "°"
+- a range of them, lowest first: "25-40" or "25–40". Its ends may have "°", and may be the same.
+- a range in steps from its low end: "10-70/3"
+- "even" or "odd", in capitals or not.
+
+Temperatures and ranges add to the list. "Even" and "odd" then filter it, and on their own they filter 10 to 70. Any other note, or one that leaves no temperature, is a **jotting**, which is never judged. So is a note of just spaces or commas. A note under a mark counts for nothing.
+
+- Under the field, the page says what it read, or "Hints won't read this note." It names every temperature, unless there are more than five in even steps.
+- A dial shows a shortlist as "10 40 70", "25–40" or "10 13 … 70", or else as its count, "6 left". A long jotting is cut to fit. A screen reader hears the whole jotting, or what the shortlist could be.
+- A shortlist is never a mark, so it can't leak or finish the grid. Only a hint tells whether it's right.
+- **Hints read them.** A hint looks for a wrong mark, then a shortlist that leaves out the true temperature, and then a shortlist of one, which it offers at once to pencil in. It takes the earliest letter of each kind. "Rub it out" removes a wrong note.
+- Otherwise its chain starts from exactly the temperatures on each shortlist. Each step crosses out something new, and none brings anything back. It never has more steps than it would without the notes.
+- A change to a shortlist's temperatures closes an open hint. Editing a jotting, or writing the same temperatures another way, leaves it open.
+- **Hints write them.** "Note these down" writes all that the steps up to this one have found into those junctions' notes, as one step of Undo. It closes the hint, and leaves the focus on Hint. It skips inlets and junctions that have a jotting, and isn't offered if it would write nothing. "Pencil in" writes only the mark.
 
 ## What's saved
 
