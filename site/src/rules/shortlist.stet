@@ -1,0 +1,19 @@
+import ./plumbing { cold, hot }
+import ./span { Span, within }
+
+// The temperatures that a node could still have, from the coldest up. Unlike a span, it can have
+// gaps. `span` is the tightest one round them, which is all that range and divisibility go by.
+pub type Shortlist { pub readonly temperatures: List<Int>, pub readonly span: Span }
+
+// The temperatures that pass a test, or none if none does.
+pub fn of(passes: fn(Int) -> Bool) -> Shortlist? {
+  temperatures = List.filled_by(hot - cold + 1, n => cold + n).filter(n => passes(n))
+  Shortlist { temperatures, span: try span.around(temperatures) }
+}
+
+pub fn Shortlist.has(self, temperature: Int) -> Bool { @temperatures.has(temperature) }
+
+pub fn Shortlist.size(self) -> Int { @temperatures.size }
+
+// Whether it skips any of its span's temperatures.
+pub fn Shortlist.has_gaps(self) -> Bool { @span.values().any(n => not @has(n)) }
