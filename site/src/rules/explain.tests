@@ -1,3 +1,5 @@
+import codec
+import sha256
 import ./building { Address, Building }
 import ./equation { Reason, equations_of }
 import ./generator { puzzle_at }
@@ -128,3 +130,31 @@ expect told("DF", :divisibility, [
   exactly(30),
   between(34, 36),
 ])[3] == "F is a whole number, so D is even."
+
+// Sums up every word of the hints that solve a building's first puzzles, when there are no notes.
+fn fingerprint(building: Building, puzzles: Int) -> Text {
+  var text = ""
+  for number in 1..=puzzles {
+    puzzle = puzzle_at(Address { building, number })
+    var grid = copy puzzle.thermometers
+    while hint.hint_for(puzzle, grid) is some(:chain(steps)) {
+      for step in steps {
+        words = words_of(step, puzzle.nodes)
+        text.add(
+          ([words.title, shorthand(step.after)] + words.working + words.sentences).join("\n")
+        )
+      }
+
+      answer = hint.answer_of(steps)
+      grid[answer.at] = answer.temperature
+    }
+  }
+
+  codec.hex(sha256.sha256(text)[..6])
+}
+
+test "with no shortlists, the hints are those that players had before hints read notes" {
+  set_time_limit(120s)
+  expect Building.all.map(building => fingerprint(building, 25))
+    == ["a142a5d8c489", "c102f49f6bbc", "a1685010f18f", "c5115b5e692b"]
+}
