@@ -1,7 +1,7 @@
 // The hint that's open, and how much of it the player has asked to see.
 import ./game
 import ./rules/hint { Hint, Step, answer_of, hint_for }
-import ./rules/span { Span }
+import ./rules/shortlist { Shortlist }
 
 var is_open = false
 pub var steps_shown = 0
@@ -14,7 +14,7 @@ live steps: List<Step> = if @advice is some(:chain(chain)) { chain } else { [] }
 pub live junction = @steps.get(max(@steps_shown - 1, 0))?.equation.junction
 
 // What the steps so far have found out about a node.
-pub fn finding_at(at: Int) -> Span? {
+pub fn finding_at(at: Int) -> Shortlist? {
   @steps[..min(@steps_shown, @steps.size)].last_where(step => step.target() == at)?.after
 }
 

@@ -2,6 +2,7 @@
 import ./equation { Term }
 import ./hint { Step }
 import ./plumbing { Node, cold, hot, name_of }
+import ./shortlist { Shortlist }
 import ./span { Span }
 import ./sums
 
@@ -31,7 +32,7 @@ pub fn working(step: Step, nodes: [Node]) -> List<Text> {
 }
 
 pub fn argument(step: Step) -> Text? {
-  (total, before) = (step.equation.total(step.before), step.before[step.target()])
+  (total, before) = (step.total(), step.before[step.target()].span)
   times = step.equation.target.times
   finding = match method_of(step) {
     :averaging | :working_back => return none
@@ -48,11 +49,14 @@ pub fn argument(step: Step) -> Text? {
 }
 
 // A short list is plainer than a remainder. But a list also gives a range, so it's only used if
-// each premise gives one too, and if that wouldn't rule out more than the step does.
+// each premise gives one too, and if that wouldn't rule out more than the step does. It would fill
+// in a premise's gaps as well.
 fn is_worth_listing(step: Step, total: Span) -> Bool {
-  if unknown_terms(step).any(term => is_just_whole(step, term.at)) { return false }
+  for term in unknown_terms(step) {
+    if is_just_whole(step, term.at) or step.before[term.at].has_gaps() { return false }
+  }
 
-  kept = step.after.times(step.equation.target.times)
+  kept = step.after.span.times(step.equation.target.times)
   total.values().size <= 4 and 0 < total.low <= kept.low and kept.high <= total.high
 }
 
@@ -63,19 +67,19 @@ fn premise(step: Step, at: Int) -> Text {
 
 // Whether all that a step needs of a node is that it's a whole number.
 fn is_just_whole(step: Step, at: Int) -> Bool {
-  step.reason == :divisibility and step.before[at].step == 1
+  step.reason == :divisibility and step.before[at].span.step == 1
 }
 
 pub fn conclusion(step: Step, nodes: [Node]) -> Text {
   (name, before) = (name_of(step.target()), step.before[step.target()])
   is_inlet = nodes[step.target()].is_inlet()
   outcome = if is_inlet {
-    "runs {if step.after.low == hot { "hot" } else { "cold" }}"
+    "runs {if step.after.has(hot) { "hot" } else { "cold" }}"
   } else {
     "must be {describe(step.after)}"
   }
 
-  if unknown_terms(step).is_empty() or before == span.between(cold, hot) {
+  if unknown_terms(step).is_empty() or before.size() == hot - cold + 1 {
     return "{name} {outcome}."
   }
 
@@ -106,24 +110,23 @@ fn right_side(step: Step) -> Text {
   "{letters} {if constant < 0 { "−" } else { "+" }} {constant.abs()}"
 }
 
-fn describe(options: Span) -> Text {
-  values = options.values()
-  if values.size <= 5 { return listed(values.map(it => "{it}°"), " or ") }
+pub fn describe(options: Shortlist) -> Text {
+  if options.size() <= 5 or options.has_gaps() {
+    return listed(options.temperatures.map(it => "{it}°"), " or ")
+  }
 
-  range = "from {options.low}° to {options.high}°"
-  if options.step == 1 { range } else { "{range} in steps of {options.step}" }
+  Span { low, high, step } = options.span
+  range = "from {low}° to {high}°"
+  if step == 1 { range } else { "{range} in steps of {step}" }
 }
 
 // A few characters, to fit beside a dial.
-pub fn shorthand(options: Span) -> Text {
-  values = options.values()
-  if values.size <= 4 { return values.map(it => "{it}").join(" ") }
+pub fn shorthand(options: Shortlist) -> Text {
+  if options.size() <= 4 { return options.temperatures.map(it => "{it}").join(" ") }
+  if options.has_gaps() { return "{options.size()} left" }
 
-  if options.step == 1 {
-    "{values[0]}–{options.high}"
-  } else {
-    "{values[0]} {values[1]} … {options.high}"
-  }
+  Span { low, high, step } = options.span
+  if step == 1 { "{low}–{high}" } else { "{low} {low + step} … {high}" }
 }
 
 fn remainder_text(total: Span) -> Text {

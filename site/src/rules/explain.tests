@@ -3,9 +3,11 @@ import sha256
 import ./building { Address, Building }
 import ./equation { Reason, equations_of }
 import ./generator { puzzle_at }
+import ./note { read_note }
 import ./puzzle { Puzzle }
 import ./reader { Reader, Words, read_shorthand }
 import ./samples { hut }
+import ./shortlist { filling }
 import ./span { between, either, exactly }
 
 const inlet = either(10, 70)
@@ -22,16 +24,14 @@ fn words_of(step: Step, nodes: [Node]) -> Words {
 
 // All the words for one step in the hut. `letters` names the target, and then the junction.
 fn told(letters: Str, reason: Reason, before: [Span]) -> List<Text> {
+  told_from(letters, reason, before.map(it => filling(it)))
+}
+
+fn told_from(letters: Str, reason: Reason, before: [Shortlist]) -> List<Text> {
   found = equations_of(hut())
     .first_where(it => "{name_of(it.target.at)}{name_of(it.junction)}" == letters)
   equation = found else panic("no pipe joins them")
-  step = Step {
-    equation,
-    reason,
-    before,
-    after: equation.narrow(reason, before, before[equation.target.at]),
-  }
-
+  step = Step { equation, reason, before, after: hint.cross_out(equation, reason, before) }
   words = words_of(step, hut())
   [words.title] + words.working + words.sentences
 }
@@ -76,8 +76,26 @@ expect told("DF", :divisibility, [inlet, inlet, inlet, anything, either(30, 39),
 expect remainder_text(between(-3, 9).times(2).plus(exactly(1))) == "odd"
 expect remainder_text(between(-3, 9).times(3)) == "a multiple of 3"
 
-expect shorthand(inlet) == "10 70" and shorthand(between(20, 40)) == "20–40"
-expect shorthand(between(2, 14).times(5)) == "10 15 … 70"
+expect shorthand(filling(inlet)) == "10 70" and shorthand(filling(between(20, 40))) == "20–40"
+expect shorthand(filling(between(2, 14).times(5))) == "10 15 … 70"
+
+fn noted(note: Str) -> Shortlist { read_note(note) else panic("that's a jotting") }
+
+expect shorthand(noted("10 11 50 70")) == "10 11 50 70"
+expect shorthand(noted("10-12 50 70")) == "5 left" and shorthand(noted("10-14")) == "10–14"
+expect describe(noted("10-20/2 24")) == "10°, 12°, 14°, 16°, 18°, 20° or 24°"
+
+// All the words for one step in the hut, when D, E and F have these shortlists.
+fn told_of(letters: Str, reason: Reason, junctions: [Str]) -> List<Text> {
+  told_from(letters, reason, List.filled(3, filling(inlet)) + junctions.map(it => noted(it)))
+}
+
+expect told_of("DD", :divisibility, ["10 39 41 70", "30", "35"])[4]
+  == "We knew that D is 10°, 39°, 41° or 70°, so it must be 10° or 70°."
+
+// E can't be 34°, so a list of totals would offer D a 36 that it can't be.
+expect told_of("DF", :divisibility, ["10-70", "30 32 36", "35"])[3]
+  == "E is 30°, 32° or 36°, so D is even."
 
 // Follows hints to the end of a puzzle, and checks all that they say on the way.
 pub fn read_every_hint(puzzle: Puzzle, marks: [Int?]) {
@@ -90,8 +108,8 @@ pub fn read_every_hint(puzzle: Puzzle, marks: [Int?]) {
     }
 
     last = steps[steps.size - 1]
-    expect reader.options[last.target()] == [last.after.low]
-    grid[last.target()] = last.after.low
+    expect reader.options[last.target()] == [last.after.span.low]
+    grid[last.target()] = last.after.span.low
   }
 
   expect grid == puzzle.solution.map(it => some(it))

@@ -1,13 +1,17 @@
 // Finds a short chain of reasoning that settles one more node.
 import ./equation { Equation, Reason, allows, equations_of }
 import ./puzzle { Puzzle }
+import ./shortlist { Shortlist }
 import ./solver { all_hold, first_spans, next_round }
-import ./span { Span, within }
+import ./span { Span }
 
 // `before` is what was known of every node, and `after` is what's then known of the target.
-pub data Step { equation: Equation, reason: Reason, before: List<Span>, after: Span }
+pub data Step { equation: Equation, reason: Reason, before: List<Shortlist>, after: Shortlist }
 
 pub fn Step.target(self) -> Int { @equation.target.at }
+
+// What the right-hand side of its equation could come to.
+pub fn Step.total(self) -> Span { @equation.total(spans_of(@before)) }
 
 pub type Hint = mistake(at: Int) | chain(steps: List<Step>)
 
@@ -35,9 +39,9 @@ pub fn hint_for(puzzle: Puzzle, grid: [Int?]) -> Hint? {
   }
 
   equations = equations_of(puzzle.nodes)
-  spans = first_spans(puzzle.nodes, grid)
-  moves = try easiest_chain(equations, spans, puzzle.reach)
-  :chain(steps_of(moves, equations, spans))
+  lists = first_spans(puzzle.nodes, grid).map(it => shortlist.filling(it))
+  moves = try easiest_chain(equations, lists, puzzle.reach)
+  :chain(steps_of(moves, equations, lists))
 }
 
 // The node that a chain settles, and the number to pencil in there.
@@ -57,42 +61,56 @@ pub fn answer_of(steps: [Step]) -> Answer {
 }
 
 spec fn is_true(step: Step, temperatures: [Int]) -> Bool {
-  allows(step.before, temperatures)
+  are_right(step.before, temperatures)
     and temperatures.get(step.target()) is some(truth)
-    and within(step.after, truth)
+    and step.after.has(truth)
 }
 
-fn steps_of(moves: [Move], equations: [Equation], first: [Span]) -> List<Step> {
+spec fn are_right(lists: [Shortlist], temperatures: [Int]) -> Bool {
+  lists.size == temperatures.size and every at, list in lists { list.has(temperatures[at]) }
+}
+
+fn spans_of(lists: [Shortlist]) -> List<Span> { lists.map(it => it.span) }
+
+// What's left on the target's list, once one kind of reasoning has been applied to an equation.
+pub fn cross_out(equation: Equation, reason: Reason, lists: [Shortlist]) -> Shortlist {
+  target = lists[equation.target.at]
+  target.inside(equation.narrow(reason, spans_of(lists), target.span))
+}
+
+fn steps_of(moves: [Move], equations: [Equation], first: [Shortlist]) -> List<Step> {
   claim every temperatures: List<Int> {
-    if all_hold(equations, temperatures) and allows(first, temperatures) {
+    if all_hold(equations, temperatures) and are_right(first, temperatures) {
       every step in result { is_true(step, temperatures) }
     }
   }
 
-  var steps = List<Step>(), spans: List<Span> = first
+  var steps = List<Step>(), lists: List<Shortlist> = first
   for move in moves {
     invariant every temperatures: List<Int> {
-      if all_hold(equations, temperatures) and allows(first, temperatures) {
-        allows(spans, temperatures) and every step in steps { is_true(step, temperatures) }
+      if all_hold(equations, temperatures) and are_right(first, temperatures) {
+        are_right(lists, temperatures) and every step in steps { is_true(step, temperatures) }
       }
     }
 
     equation = equations[move.equation]
-    after = equation.narrow(move.reason, spans, spans[equation.target.at])
-    steps.push(Step { equation, reason: move.reason, before: spans, after })
-    spans[equation.target.at] = after
+    after = cross_out(equation, move.reason, lists)
+    steps.push(Step { equation, reason: move.reason, before: lists, after })
+    lists[equation.target.at] = after
   }
 
   steps
 }
 
 // Gathers every useful move, a round at a time, until some node is settled. Most of those moves
-// will have had nothing to do with it, so they're then trimmed away.
-fn easiest_chain(equations: [Equation], first: [Span], reach: Int) -> List<Move>? {
-  var moves = List<Move>(), spans: List<Span> = first, chains = List<List<Move>>()
+// will have had nothing to do with it, so they're then trimmed away. The search keeps only spans,
+// since what's left of a node's list is all of its first list that's inside its span.
+fn easiest_chain(equations: [Equation], first: [Shortlist], reach: Int) -> List<Move>? {
+  var moves = List<Move>(), spans = spans_of(first), chains = List<List<Move>>()
   for _ in 0..reach {
     moves.append(useful_moves(equations, spans))
-    spans = next_round(equations, spans)
+    found = next_round(equations, spans)
+    spans = List.filled_by(first.size, at => first[at].inside(found[at]).span)
     for at, known in spans {
       if known.is_exact() and not first[at].is_exact() {
         chains.push(trimmed(moves, at, equations, first))
@@ -121,7 +139,7 @@ fn useful_moves(equations: [Equation], spans: [Span]) -> List<Move> {
   moves.sorted_by(move => move.effort)
 }
 
-fn trimmed(moves: [Move], goal: Int, equations: [Equation], first: [Span]) -> List<Move> {
+fn trimmed(moves: [Move], goal: Int, equations: [Equation], first: [Shortlist]) -> List<Move> {
   var kept: List<Move> = moves
   for place in reverse 0..moves.size {
     move = kept.remove(place)
@@ -131,11 +149,13 @@ fn trimmed(moves: [Move], goal: Int, equations: [Equation], first: [Span]) -> Li
   kept
 }
 
-fn settles(moves: [Move], goal: Int, equations: [Equation], first: [Span]) -> Bool {
-  var spans: List<Span> = first
+fn settles(moves: [Move], goal: Int, equations: [Equation], first: [Shortlist]) -> Bool {
+  var spans = spans_of(first)
   for move in moves {
     equation = equations[move.equation]
-    spans[equation.target.at] = equation.narrow(move.reason, spans, spans[equation.target.at])
+    at = equation.target.at
+    found = equation.narrow(move.reason, spans, spans[at])
+    if found != spans[at] { spans[at] = first[at].inside(found).span }
   }
 
   spans[goal].is_exact()

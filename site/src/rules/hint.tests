@@ -13,7 +13,7 @@ fn follow_hints(puzzle: Puzzle, edit grid: List<Int?>) {
     last = steps[steps.size - 1]
     expect grid[last.target()] is none and last.after.is_exact()
     expect steps.all(step => step.after != step.before[step.target()])
-    grid[last.target()] = last.after.low
+    grid[last.target()] = last.after.span.low
   }
 }
 
@@ -22,7 +22,7 @@ expect hint_for(hut_puzzle(), [70, 10, 70, 40, 30, 35]) is none
 
 test "plain arithmetic is offered before any cleverer reasoning" {
   steps = chain_for(hut_puzzle(), [none, none, none, none, 30, 35])
-  expect steps.map(step => (step.target(), step.after.values())) == [(3, [40])]
+  expect steps.map(step => (step.target(), step.after.temperatures)) == [(3, [40])]
   expect answer_of(steps) == Answer { at: 3, temperature: 40 }
 }
 

@@ -11,9 +11,24 @@ pub fn of(passes: fn(Int) -> Bool) -> Shortlist? {
   Shortlist { temperatures, span: try span.around(temperatures) }
 }
 
+pub fn filling(range: Span) -> Shortlist {
+  of(n => range.has(n)) else panic("a node's span has a temperature")
+}
+
 pub fn Shortlist.has(self, temperature: Int) -> Bool { @temperatures.has(temperature) }
 
 pub fn Shortlist.size(self) -> Int { @temperatures.size }
+
+pub fn Shortlist.is_exact(self) -> Bool { @span.is_exact() }
+
+pub fn Shortlist.value(self) -> Int? { @span.value() }
+
+// Crosses out all that a span leaves out. If that's everything, then the two contradict each other,
+// and there's nothing to learn.
+pub fn Shortlist.inside(self, bounds: Span) -> Shortlist {
+  temperatures = @temperatures.filter(n => bounds.has(n))
+  Shortlist { temperatures, span: span.around(temperatures) else return self }
+}
 
 // Whether it skips any of its span's temperatures.
 pub fn Shortlist.has_gaps(self) -> Bool { @span.values().any(n => not @has(n)) }

@@ -32,6 +32,8 @@ pub fn Span.is_in_step(self, n: Int) -> Bool {
   if @step == 0 { n == @low } else { (n - @low) % @step == 0 }
 }
 
+pub fn Span.has(self, n: Int) -> Bool { @is_in_range(n) and @is_in_step(n) }
+
 pub fn Span.values(self) -> List<Int> {
   claim every n: Int {
     if within(self, n) { result.has(n) }
