@@ -29,6 +29,7 @@ pub live work = @saved.value.sheet_at(@address)
 pub live is_untouched = @work == Sheet {}
 pub live puzzle = puzzle_at(@address)
 pub live grid = @work.grid(@puzzle)
+pub live shortlists = @work.shortlists(@grid)
 pub live verdicts = List.filled_by(@grid.size, at => sheet.verdict_at(@puzzle.nodes, @grid, at))
 pub live is_finished = sheet.is_finished(@puzzle, @grid)
 pub live solved_count = @saved.value.solved.size

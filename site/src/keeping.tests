@@ -1,7 +1,7 @@
 // Nothing that a player has written is lost, whatever they or another tab do next.
 import json
 import test_tabs { BrowserTab, open_tab }
-import ./player { dial, pencil, pick, saved_progress, start_over, take_hint }
+import ./player { dial, pencil, pick, saved_progress, start_over, take_hint, write_note }
 import ./rules/building { Address }
 import ./rules/sheet { Sheet }
 
@@ -17,20 +17,14 @@ fn perform(tab: BrowserTab, deed: Deed) {
       pick(tab, "D")
       tab.click(dial("D"))
     }
-    :jot => write_note(tab, "3")
-    :jot_more => write_note(tab, "30")
+    :jot => write_note(tab, "K", "3")
+    :jot_more => write_note(tab, "K", "30")
     :erase => tab.press("backspace")
     :take_hint => take_hint(tab)
     :start_over => if tab.is_enabled("Start over") { start_over(tab) }
     :undo => tab.click("Undo")
     :redo => tab.click("Redo")
   }
-}
-
-fn write_note(tab: BrowserTab, note: Str) {
-  pick(tab, "K")
-  tab.type("Note", note)
-  tab.press("enter")
 }
 
 fn saved_sheet(tab: BrowserTab) -> Sheet { saved_progress(tab).sheet_at(Address {}) }

@@ -31,7 +31,7 @@ test "a mark covers a note, and Erase takes the mark first" {
   pencil(tab, "E", "30")
   expect tab.count(css(".note")) == 0
   tab.click("Erase")
-  expect tab.texts(css(".note")) == ["even"]
+  expect tab.texts(css(".note")) == ["10 12 … 70"] and tab.value("Note") == "even"
   tab.click("Erase")
   expect tab.count(css(".note")) == 0 and tab.value("Note") == ""
 }

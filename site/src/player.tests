@@ -47,6 +47,17 @@ pub fn pencil(tab: BrowserTab, letter: Str, digits: Str) {
   for digit in digits.chars { tab.press("{digit}") }
 }
 
+pub fn write_note(tab: BrowserTab, letter: Str, note: Str) {
+  pick(tab, letter)
+  tab.type("Note", note)
+  tab.press("enter")
+}
+
+// The note or the finding that a dial shows, if any.
+pub fn tag(tab: BrowserTab, letter: Str) -> Text {
+  tab.texts(css("{dial_id(letter)} .tag")).join("")
+}
+
 pub fn take_hint(tab: BrowserTab) {
   tab.click("Hint")
   while tab.count(css(".advice")) > 0 { tab.click(css(".advice .primary")) }

@@ -1,9 +1,11 @@
 // What the player has written, and how it's judged.
 import json { Json }
+import ./note { read_note }
 import ./plumbing { Node, Temperature, balances, is_balanced, shares }
 import ./puzzle { Puzzle, has_one_solution }
+import ./shortlist { Shortlist }
 
-// Notes are the player's own jottings, and are never judged.
+// A note is kept in the player's own words, and is read afresh as a shortlist or a jotting.
 pub data Sheet { marks: Map<Int, Temperature> = Map(), notes: Map<Int, Text> = Map() }
 Sheet is Json
 
@@ -20,6 +22,18 @@ pub fn Sheet.grid(self, puzzle: Puzzle) -> List<Int?> {
     none => @marks.get(at).map(mark => Int(mark))
   })
 }
+
+// The notes that hints read. One that's under a mark counts for nothing.
+pub fn Sheet.shortlists(self, grid: [Int?]) -> Map<Int, Shortlist> {
+  var found = Map<Int, Shortlist>()
+  for at, shown in grid {
+    if shown is none and @shortlist_at(at) is some(listed) { found[at] = listed }
+  }
+
+  found
+}
+
+fn Sheet.shortlist_at(self, at: Int) -> Shortlist? { read_note(try @notes.get(at)) }
 
 // A full grid is judged by the law and the thermometers, as the player would judge it.
 pub fn is_finished(puzzle: Puzzle, grid: [Int?]) -> Bool {

@@ -92,6 +92,7 @@
 }
 
 .note { color: #55505c; font-style: italic }
+.jotting { display: -webkit-box; -webkit-box-orient: vertical; -webkit-line-clamp: 2; overflow: hidden }
 .dial:has(.finding) { background: #ffe169 }
 
 @media (max-width: 512px) {

@@ -13,7 +13,7 @@ pub view Dial(at: Int) {
   live is_metered = game.puzzle.has_thermometer(at)
   live is_selected = game.selected == at and not game.is_finished
   live is_leaking = game.verdicts[at] == :leaking
-  live reading = @shown.map(it => "{it}°") else "empty"
+  live reading = @shown.map(it => "{it}°") else "empty{spoken_note(at)}"
 
   <button
     id="dial-{at}"
@@ -46,8 +46,10 @@ pub view Dial(at: Int) {
       <span class="figure unknown">"?"</span>
       if coach.finding_at(at) is some(finding) {
         <span class="tag finding">{explain.shorthand(finding)}</span>
+      } else if game.shortlists.get(at) is some(listed) {
+        <span class="tag note">{explain.shorthand(listed)}</span>
       } else if game.work.notes.get(at) is some(note) {
-        <span class="tag note">{note}</span>
+        <span class="tag note jotting">{note}</span>
       }
     }
     if @is_metered {
@@ -55,6 +57,13 @@ pub view Dial(at: Int) {
     }
     if @is_leaking { <span class="drip"><Icon name={icons.droplets}/></span> }
   </button>
+}
+
+// A screen reader hears a note in full, where the dial has to shorten it.
+fn spoken_note(at: Int) -> Text {
+  if game.shortlists.get(at) is some(listed) { return ", note: could be {explain.describe(listed)}" }
+
+  game.work.notes.get(at).map(note => ", note: {note}") else ""
 }
 
 pub fn title_of(at: Int) -> Text {

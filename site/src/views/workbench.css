@@ -17,6 +17,9 @@ label { display: flex; align-items: center; gap: 0.375rem }
 label small { flex: 0 0 4.5rem }
 input { flex: 1; min-width: 0 }
 
-small { color: var(--muted-foreground) }
+/* It keeps a line for itself, so that nothing jumps when the player starts to type. */
+#note-reading { min-height: 1lh; margin: -0.375rem 0 -0.375rem 4.875rem; font-size: 0.85rem }
+
+small, #note-reading { color: var(--muted-foreground) }
 .sum { font-size: 1rem; font-weight: bold }
 .leaking .sum { color: light-dark(#bd2f1c, #ff9c8f) }

@@ -1,5 +1,6 @@
 import icons { Icon }
 import ../game
+import ../rules/explain
 import ../rules/plumbing { name_of }
 import ../rules/sums
 import ./dial
@@ -30,7 +31,8 @@ view NoteField() {
     <small>"Note"</small>
     <input
       id="note"
-      maxlength="17"
+      maxlength="200"
+      aria-describedby="note-reading"
       autocomplete="off"
       placeholder="10 40 70, 25-40, even…"
       value={game.work.notes.get(game.selected) else ""}
@@ -40,6 +42,13 @@ view NoteField() {
       on.keydown.escape={game.focus_dial()}
     />
   </label>
+  <p id="note-reading">
+    if game.shortlists.get(game.selected) is some(listed) {
+      "Could be {explain.describe(listed)}."
+    } else if game.work.notes.has(game.selected) {
+      "Hints won't read this note."
+    }
+  </p>
 }
 
 view Sum(at: Int) {
