@@ -1,13 +1,13 @@
 // The hint that's open, and how much of it the player has asked to see.
 import ./game
-import ./rules/hint { Hint, Step, answer_of, hint_for }
+import ./rules/hint { Answer, Hint, Step, answer_of, hint_for }
 import ./rules/shortlist { Shortlist }
 
 var is_open = false
 pub var steps_shown = 0
 pub live can_go_back = @steps_shown > 1
 
-pub live advice: Hint? = if @is_open { hint_for(game.puzzle, game.grid) } else { none }
+pub live advice: Hint? = if @is_open { hint_for(game.puzzle, game.grid, game.shortlists) } else { none }
 live steps: List<Step> = if @advice is some(:chain(chain)) { chain } else { [] }
 
 // The junction that the hint is talking about.
@@ -24,7 +24,8 @@ pub fn ask() {
   if @is_open { @steps_shown = min(@steps_shown + 1, @steps.size) }
   @is_open = true
   match @advice {
-    some(:mistake(at)) => game.select(at)
+    some(:mistake(at) | :wrong_note(at)) => game.select(at)
+    some(:lone_note(answer)) => game.select(answer.at)
     some(:chain(chain)) => game.select(answer_of(chain).at)
     none => panic("an unfinished grid has a hint")
   }
@@ -38,12 +39,18 @@ pub fn follow() {
       game.select(at)
       game.erase()
     }
-    :chain(chain) => {
-      answer = answer_of(chain)
-      game.select(answer.at)
-      game.write(answer.temperature)
+    :wrong_note(at) => {
+      game.select(at)
+      game.erase_note()
     }
+    :lone_note(answer) => pencil_in(answer)
+    :chain(chain) => pencil_in(answer_of(chain))
   }
+}
+
+fn pencil_in(answer: Answer) {
+  game.select(answer.at)
+  game.write(answer.temperature)
 }
 
 pub fn close() {
@@ -51,9 +58,9 @@ pub fn close() {
   @steps_shown = 0
 }
 
-// A hint is about one grid, so it goes when that changes.
+// A hint is about one grid and its shortlists, so it goes when they change.
 task close_when_stale {
-  restart on game.address, game.grid
+  restart on game.address, game.grid, game.shortlists
 
   close()
 }

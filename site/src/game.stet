@@ -132,11 +132,13 @@ pub fn erase() {
   if @work.marks.has(@selected) {
     change(it => _ = it.marks.swap_remove(@selected))
   } else {
-    change(it => _ = it.notes.swap_remove(@selected))
+    erase_note()
   }
 
   stop_typing()
 }
+
+pub fn erase_note() { change(it => _ = it.notes.swap_remove(@selected)) }
 
 // A press on an inlet that's already selected turns it from empty to cold, to hot and back.
 pub fn press(at: Int) {

@@ -100,7 +100,7 @@ expect told_of("DF", :divisibility, ["10-70", "30 32 36", "35"])[3]
 // Follows hints to the end of a puzzle, and checks all that they say on the way.
 pub fn read_every_hint(puzzle: Puzzle, marks: [Int?]) {
   var grid: List<Int?> = marks
-  while hint.hint_for(puzzle, grid) is some(:chain(steps)) {
+  while hint.hint_for(puzzle, grid, Map()) is some(:chain(steps)) {
     var reader = Reader(puzzle.nodes, grid)
     for step in steps {
       reader.follow(words_of(step, puzzle.nodes))
@@ -155,7 +155,7 @@ fn fingerprint(building: Building, puzzles: Int) -> Text {
   for number in 1..=puzzles {
     puzzle = puzzle_at(Address { building, number })
     var grid = copy puzzle.thermometers
-    while hint.hint_for(puzzle, grid) is some(:chain(steps)) {
+    while hint.hint_for(puzzle, grid, Map()) is some(:chain(steps)) {
       for step in steps {
         words = words_of(step, puzzle.nodes)
         text.add(

@@ -13,12 +13,16 @@ pub fn Step.target(self) -> Int { @equation.target.at }
 // What the right-hand side of its equation could come to.
 pub fn Step.total(self) -> Span { @equation.total(spans_of(@before)) }
 
-pub type Hint = mistake(at: Int) | chain(steps: List<Step>)
+pub type Hint =
+  | mistake(at: Int)
+  | wrong_note(at: Int)
+  | lone_note(answer: Answer)
+  | chain(steps: List<Step>)
 
 // A move names its equation by position, so a search can only propose the building's own.
 data Move { equation: Int, reason: Reason, effort: Int }
 
-pub fn hint_for(puzzle: Puzzle, grid: [Int?]) -> Hint? {
+pub fn hint_for(puzzle: Puzzle, grid: [Int?], shortlists: Map<Int, Shortlist>) -> Hint? {
   require grid.size == puzzle.nodes.size
 
   // A hint only calls a mark a mistake if it is one.
@@ -38,13 +42,28 @@ pub fn hint_for(puzzle: Puzzle, grid: [Int?]) -> Hint? {
     if shown is some(mark) and mark != puzzle.solution[at] { return :mistake(at) }
   }
 
+  for at, truth in puzzle.solution {
+    if shortlists.get(at) is some(listed) and not listed.has(truth) { return :wrong_note(at) }
+  }
+
+  plain = first_spans(puzzle.nodes, grid).map(it => shortlist.filling(it))
+  noted = List.filled_by(plain.size, at => match shortlists.get(at) {
+    some(listed) => listed.shared_with(plain[at]) else panic("both have the true temperature")
+    none => plain[at]
+  })
+
+  for at, listed in noted {
+    if grid[at] is none and listed.value() is some(temperature) {
+      return :lone_note(Answer { at, temperature })
+    }
+  }
+
   equations = equations_of(puzzle.nodes)
-  lists = first_spans(puzzle.nodes, grid).map(it => shortlist.filling(it))
-  moves = try easiest_chain(equations, lists, puzzle.reach)
-  :chain(steps_of(moves, equations, lists))
+  moves = try easiest_chain(equations, plain, puzzle.reach)
+  :chain(steps_of(moves, equations, plain))
 }
 
-// The node that a chain settles, and the number to pencil in there.
+// The node that a hint settles, and the number to pencil in there.
 pub data Answer { at: Int, temperature: Int }
 
 pub fn answer_of(steps: [Step]) -> Answer {

@@ -1,9 +1,10 @@
 import ./building { Address, Building }
 import ./generator { puzzle_at }
 import ./samples { hut_puzzle }
+import ./sheet { Sheet }
 
 fn chain_for(puzzle: Puzzle, grid: [Int?]) -> List<Step> {
-  some(:chain(steps)) = hint_for(puzzle, grid) else panic("there's no chain")
+  some(:chain(steps)) = hint_for(puzzle, grid, Map()) else panic("there's no chain")
   steps
 }
 
@@ -17,13 +18,45 @@ fn follow_hints(puzzle: Puzzle, edit grid: List<Int?>) {
   }
 }
 
-expect hint_for(hut_puzzle(), [70, 70, none, none, none, 35]) == :mistake(1)
-expect hint_for(hut_puzzle(), [70, 10, 70, 40, 30, 35]) is none
+expect hint_for(hut_puzzle(), [70, 70, none, none, none, 35], Map()) == :mistake(1)
+expect hint_for(hut_puzzle(), [70, 10, 70, 40, 30, 35], Map()) is none
 
 test "plain arithmetic is offered before any cleverer reasoning" {
   steps = chain_for(hut_puzzle(), [none, none, none, none, 30, 35])
   expect steps.map(step => (step.target(), step.after.temperatures)) == [(3, [40])]
   expect answer_of(steps) == Answer { at: 3, temperature: 40 }
+}
+
+// The hint for the hut, with these notes on D and E, whose temperatures are 40° and 30°.
+fn hut_hint(grid: [Int?], on_d: Str, on_e: Str) -> Hint? {
+  var work = Sheet {}
+  work.notes[4] = on_e
+  work.notes[3] = on_d
+  hint_for(hut_puzzle(), grid, work.shortlists(grid))
+}
+
+test "a wrong mark comes first, then a wrong shortlist, then a shortlist of one, each by letter" {
+  empty = hut_puzzle().thermometers
+  expect hut_hint([none, none, none, none, 31, 35], "41", "") == :mistake(4)
+  expect hut_hint(empty, "odd", "odd") == :wrong_note(3)
+  expect hut_hint(empty, "40", "29 31") == :wrong_note(4)
+  expect hut_hint(empty, "40", "30") == :lone_note(Answer { at: 3, temperature: 40 })
+  expect hut_hint(empty, "40 41", "29-31 even") == :lone_note(Answer { at: 4, temperature: 30 })
+}
+
+test "a jotting, or a note under a mark, counts for nothing" {
+  grid: List<Int?> = [none, none, none, 40, none, 35]
+  expect hut_hint(grid, each("41", "40"), "31?") == hint_for(hut_puzzle(), grid, Map())
+}
+
+// The page has no field for these, but a save could have them.
+test "a note on an inlet is read with its two temperatures, and one off the grid isn't read" {
+  var work = Sheet {}
+  for at in [-1, 1, 5, 99] { work.notes[at] = "10-20" }
+
+  grid = hut_puzzle().thermometers
+  expect hint_for(hut_puzzle(), grid, work.shortlists(grid))
+    == :lone_note(Answer { at: 1, temperature: 10 })
 }
 
 pub fn is_solved_by_hints(puzzle: Puzzle) -> Bool {

@@ -30,5 +30,10 @@ pub fn Shortlist.inside(self, bounds: Span) -> Shortlist {
   Shortlist { temperatures, span: span.around(temperatures) else return self }
 }
 
+// What's on both lists, or none if nothing is.
+pub fn Shortlist.shared_with(self, other: Shortlist) -> Shortlist? {
+  of(n => @has(n) and other.has(n))
+}
+
 // Whether it skips any of its span's temperatures.
 pub fn Shortlist.has_gaps(self) -> Bool { @span.values().any(n => not @has(n)) }

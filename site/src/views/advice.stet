@@ -2,13 +2,15 @@ import icons { Icon }
 import ../coach
 import ../game
 import ../rules/explain
-import ../rules/hint { Hint, Step, answer_of }
+import ../rules/hint { Answer, Hint, Step, answer_of }
 import ../rules/plumbing { name_of }
 
 pub view Advice(advice: Hint) {
   <section class="panel advice" aria-label="The hint">
     match advice {
       :mistake(at) => <Mistake at={at}/>
+      :wrong_note(at) => <WrongNote at={at}/>
+      :lone_note(answer) => <LoneNote answer={answer}/>
       :chain(steps) => <Chain steps={steps}/>
     }
     <button
@@ -39,6 +41,18 @@ view Mistake(at: Int) {
   <h2>"Something's wrong"</h2>
   <p>"The temperature that you've pencilled in at {name_of(at)} can't fit the thermometers."</p>
   <button class="primary" on.click={follow()}>"Rub it out"</button>
+}
+
+view WrongNote(at: Int) {
+  <h2>"Something's wrong"</h2>
+  <p>"Your note at {name_of(at)} leaves out its true temperature."</p>
+  <button class="primary" on.click={follow()}>"Rub it out"</button>
+}
+
+view LoneNote(answer: Answer) {
+  <h2>"You've worked out {name_of(answer.at)}"</h2>
+  <p>"Your note at {name_of(answer.at)} leaves only {answer.temperature}°, and it's right."</p>
+  <button class="primary" on.click={follow()}>"Pencil in {answer.temperature}°"</button>
 }
 
 view Chain(steps: [Step]) {
