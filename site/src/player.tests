@@ -6,7 +6,7 @@
 //
 // Its thermometers are on H and L.
 import json
-import test_tabs { BrowserTab, css }
+import test_tabs { BrowserTab, css, open_tab }
 import ./rules/building { parse_address }
 import ./rules/generator { puzzle_at }
 import ./rules/plumbing { name_of }
@@ -71,6 +71,14 @@ pub fn start_over(tab: BrowserTab) {
 // Fills in all of Cottage No. 1 but K.
 pub fn nearly_finish(tab: BrowserTab) {
   for mark in "A10 B70 C10 D70 E30 F50 G40 J60".words() { pencil(tab, mark[..1], mark[1..]) }
+}
+
+// Tower No. 3, at a point where the hint takes seven steps.
+pub fn open_hard_tower() -> BrowserTab {
+  tab = open_tab("/?puzzle=tower-3")
+  for mark in "P70 T60 J40".words() { pencil(tab, mark[..1], mark[1..]) }
+
+  tab
 }
 
 pub fn finish(tab: BrowserTab, slug: Str) {

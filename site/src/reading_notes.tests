@@ -1,6 +1,6 @@
 // What hints make of the player's notes.
 import test_tabs { BrowserTab, css, open_blank_tab, open_tab }
-import ./player { figure, nearly_finish, pick, tag, write_note }
+import ./player { figure, nearly_finish, open_hard_tower, pick, tag, write_note }
 
 with test_tabs
 
@@ -75,5 +75,35 @@ test "a hint closes when a shortlist comes, changes or goes, and not when a jott
     tab.press_in("Note", "end")
     tab.press(key)
     expect tab.value("Note") == note and said(tab).is_empty() == closes
+  }
+}
+
+test "a hint starts from exactly what's on a shortlist, and never fills in its gaps" {
+  set_time_limit(120s)
+  tab = open_hard_tower()
+  write_note(tab, "N", "24 26 55")
+  tab.click("Hint")
+  expect said(tab)
+    == ["You can work out N", "Start with the pipes that meet at N. It takes 1 step."]
+  tab.click("Show me how")
+  expect said(tab) == [
+    "Divisibility",
+    "D is 10° or 70°, so 2×N is 50 or 110.",
+    "We knew that N is 24°, 26° or 55°, so it must be 55°.",
+  ]
+  expect tab.texts(css(".finding")) == ["55"]
+  tab.click("Pencil in 55°")
+  expect figure(tab, "N") == "55°"
+}
+
+test "a hint doesn't tell the player what they've already noted" {
+  set_time_limit(120s)
+  tab = open_hard_tower()
+  write_note(tab, "N", "25 55")
+  tab.click("Hint")
+  expect tab.has_text(css(".advice p"), "It takes 6 steps.")
+  for _ in 0..6 {
+    tab.click(css(".advice .primary"))
+    expect tab.count(css(".finding", text: "25 55")) == 0 and tag(tab, "N") == "25 55"
   }
 }

@@ -3,6 +3,7 @@ import ./building { Address, Building }
 import ./explain { read_every_hint }
 import ./generator { answers_by_trial, check_by_hand, puzzle_at }
 import ./hint { is_solved_by_hints }
+import ./note_taker { play_with_notes }
 
 fn audit(address: Address) {
   puzzle = puzzle_at(address)
@@ -10,6 +11,7 @@ fn audit(address: Address) {
   check_by_hand(puzzle, address.building.reach)
   expect is_solved_by_hints(puzzle)
   read_every_hint(puzzle, puzzle.thermometers)
+  play_with_notes(puzzle, address.number)
 
   // A bather is shown as under or over 40°, and either would be false at 40°.
   expect puzzle.showers().all(at => puzzle.solution[at] != 40)

@@ -13,7 +13,7 @@ import ./span { between, either, exactly }
 const inlet = either(10, 70)
 const anything = between(10, 70)
 
-fn words_of(step: Step, nodes: [Node]) -> Words {
+pub fn words_of(step: Step, nodes: [Node]) -> Words {
   Words {
     title: method_of(step).title,
     junction: step.equation.junction,

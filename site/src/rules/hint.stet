@@ -59,8 +59,9 @@ pub fn hint_for(puzzle: Puzzle, grid: [Int?], shortlists: Map<Int, Shortlist>) -
   }
 
   equations = equations_of(puzzle.nodes)
-  moves = try easiest_chain(equations, plain, puzzle.reach)
-  :chain(steps_of(moves, equations, plain))
+  usual = try easiest_chain(equations, plain, puzzle.reach)
+  moves = if noted == plain { usual } else { no_longer_than(usual, equations, noted, puzzle.reach) }
+  :chain(steps_of(moves, equations, noted))
 }
 
 // The node that a hint settles, and the number to pencil in there.
@@ -119,6 +120,22 @@ fn steps_of(moves: [Move], equations: [Equation], first: [Shortlist]) -> List<St
   }
 
   steps
+}
+
+// The easiest chain from the shortlists can have more steps than the usual one. But the usual one
+// still works, and only has to lose the steps that the player no longer needs.
+fn no_longer_than(
+  usual: [Move],
+  equations: [Equation],
+  noted: [Shortlist],
+  reach: Int,
+) -> List<Move> {
+  if easiest_chain(equations, noted, reach) is some(fresh) and fresh.size <= usual.size {
+    return fresh
+  }
+
+  goal = equations[usual[usual.size - 1].equation].target.at
+  trimmed(usual, goal, equations, noted)
 }
 
 // Gathers every useful move, a round at a time, until some node is settled. Most of those moves

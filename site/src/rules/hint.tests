@@ -76,3 +76,14 @@ test "hints carry on from any right marks" (address: Address, guessed: List<u8>)
   follow_hints(puzzle, edit grid)
   expect grid == puzzle.solution.map(it => some(it))
 }
+
+// The easiest chain from this note has 11 steps, and the one without it has 8.
+test "a shortlist never makes a hint longer" {
+  puzzle = puzzle_at(Address { building: :tower, number: 30 })
+  var work = Sheet {}
+  work.notes[16] = "45-70"
+  grid = puzzle.thermometers
+  some(:chain(steps)) = hint_for(puzzle, grid, work.shortlists(grid)) else panic("there's no chain")
+  expect steps.size <= 8 and chain_for(puzzle, grid).size == 8
+  expect steps[0].before[16].span == span.between(45, 70)
+}

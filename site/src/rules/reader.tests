@@ -88,6 +88,8 @@ pub type Flaw =
   | missing_reason(Text)
   | does_not_follow(Text)
   | wrong_title(Text)
+  | brings_back(Text)
+  | nothing_new(Text)
 
 // `options` has what each node could be, going by the grid and the steps that have been read.
 pub type Reader { nodes: List<Node>, pub readonly options: List<List<Int>> }
@@ -101,6 +103,9 @@ pub fn Reader.new(nodes: [Node], grid: [Int?]) -> Reader {
 
   Reader { nodes, options }
 }
+
+// The reader also knows what they've noted.
+pub fn Reader.recall(edit self, at: Int, noted: [Int]) { @options[at].retain(n => noted.has(n)) }
 
 fn any_temperature() -> List<Int> { Fact.from_to(10, 70, 1).examples() }
 
@@ -170,7 +175,9 @@ fn Reader.conclude(edit self, conclusion: Str, left: Sum, finding: Fact) {
     fail Flaw.does_not_follow(conclusion)
   }
 
-  @options[at].retain(n => fitting.has(n))
+  if not fitting.all(n => @options[at].has(n)) { fail Flaw.brings_back(conclusion) }
+  if fitting == @options[at] { fail Flaw.nothing_new(conclusion) }
+  @options[at] = fitting
 }
 
 // Reads a sound step in the hut, with one piece of it swapped for another.
@@ -199,3 +206,19 @@ test "the reader accepts a sound step, and finds each kind of flaw" {
   expect follow_altered("hot", "cold") fails Flaw.does_not_follow(_)
   expect follow_altered("Range", "Divisibility") fails Flaw.wrong_title(_)
 }
+
+// Reads a step that's sound in the hut, with this already noted on E.
+fn follow_knowing(noted: [Int]) {
+  var reader = Reader(hut(), [none, none, none, none, none, 35])
+  reader.recall(4, noted)
+  reader.follow(Words {
+    title: "Range",
+    junction: 5,
+    working: ["35 = (D + E) ÷ 2", "E = 70 − D"],
+    sentences: ["D is from 10° to 70°, so E is at most 60.", "E must be from 10° to 60°."],
+  })
+}
+
+expect follow_knowing(any_temperature()) succeeds
+expect follow_knowing([30, 70]) fails Flaw.brings_back(_)
+expect follow_knowing(Fact.from_to(10, 60, 1).examples()) fails Flaw.nothing_new(_)
