@@ -9,13 +9,15 @@ pub live can_go_back = @steps_shown > 1
 
 pub live advice: Hint? = if @is_open { hint_for(game.puzzle, game.grid, game.shortlists) } else { none }
 live steps: List<Step> = if @advice is some(:chain(chain)) { chain } else { [] }
+live steps_so_far: List<Step> = @steps[..min(@steps_shown, @steps.size)]
+pub live can_note_down = @steps_so_far.any(step => game.work.can_note(game.puzzle.nodes, step))
 
 // The junction that the hint is talking about.
 pub live junction = @steps.get(max(@steps_shown - 1, 0))?.equation.junction
 
 // What the steps so far have found out about a node.
 pub fn finding_at(at: Int) -> Shortlist? {
-  @steps[..min(@steps_shown, @steps.size)].last_where(step => step.target() == at)?.after
+  @steps_so_far.last_where(step => step.target() == at)?.after
 }
 
 // Asking again shows more of the same hint.
@@ -51,6 +53,11 @@ pub fn follow() {
 fn pencil_in(answer: Answer) {
   game.select(answer.at)
   game.write(answer.temperature)
+}
+
+pub fn note_down() {
+  game.note_down(copy @steps_so_far)
+  close()
 }
 
 pub fn close() {

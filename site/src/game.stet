@@ -5,6 +5,7 @@ import extra/undo
 import widgets/dialog
 import ./rules/building { Address, Building, parse_address }
 import ./rules/generator { puzzle_at }
+import ./rules/hint { Step }
 import ./rules/plumbing { Temperature, cold, hot }
 import ./rules/progress { Progress }
 import ./rules/sheet { Sheet }
@@ -161,6 +162,8 @@ pub fn jot(note: Str) {
   if @is_jotting { save(next) } else { record(next) }
   @is_jotting = true
 }
+
+pub fn note_down(steps: [Step]) { change(it => it.note_down(@puzzle.nodes, steps)) }
 
 pub action start_over() {
   skip if running

@@ -1,6 +1,7 @@
-// Reads a player's note as a shortlist.
+// Reads a player's note as a shortlist, and writes a shortlist as a note.
 import ./plumbing { Temperature }
 import ./shortlist { Shortlist }
+import ./span { Span }
 
 // A single temperature is a range that ends where it starts.
 type Part = range(low: Int, high: Int, step: Int) | parity(remainder: Int)
@@ -43,4 +44,14 @@ fn read_part(word: Str) -> Part? {
 
 fn read_temperature(text: Str) -> Temperature? {
   Temperature.of(try text.trim_suffix("°").parse_digits(10))
+}
+
+// Even all 61 temperatures, one by one, would fit in the 200 characters of a note.
+pub fn note_for(listed: Shortlist) -> Text {
+  if listed.size() <= 4 or listed.has_gaps() {
+    return listed.temperatures.map(n => "{n}").join(" ")
+  }
+
+  Span { low, high, step } = listed.span
+  if step == 1 { "{low}-{high}" } else { "{low}-{high}/{step}" }
 }

@@ -82,3 +82,33 @@ test "any text can be read" (note: Text) {
     expect listed.all(n => 10 <= n <= 70) and not listed.is_empty()
   }
 }
+
+fn rewritten(note: Str) -> Text { note_for(read_note(note) else panic("that's a jotting")) }
+
+test rewritten {
+  "55, 25°"        => "25 55"
+  "10-70/20"       => "10 30 50 70"
+  "10–30 20-40"    => "10-40"
+  "10-70/3"        => "10-70/3"
+  "odd"            => "11-69/2"
+  "10-12 50 69-70" => "10 11 12 50 69 70"
+}
+
+test "what's written reads back, and fits in a note" (left_out: List<Temperature>) {
+  for is_sparse in [false, true] {
+    listed = shortlist.of(n => left_out.has(n) == is_sparse) else continue
+    expect read_note(note_for(listed)) == listed and note_for(listed).size <= 200
+  }
+}
+
+test "every run of even steps reads back" {
+  for low in 10..=70 {
+    for step in 1..=60 {
+      for high in low..=70 by step {
+        listed =
+          shortlist.of(n => low <= n <= high and (n - low) % step == 0) else panic("it has one")
+        expect read_note(note_for(listed)) == listed
+      }
+    }
+  }
+}

@@ -4,6 +4,7 @@ import ./building { Address, Building }
 import ./explain { words_of }
 import ./generator { puzzle_at }
 import ./hint { Answer, Step, answer_of, hint_for }
+import ./note { read_note }
 import ./puzzle { Puzzle }
 import ./reader { Reader }
 import ./sheet { Sheet }
@@ -65,6 +66,30 @@ fn Player.read(self, puzzle: Puzzle, steps: [Step]) {
   if @lists.size == 0 { expect steps == usual }
 }
 
+// Each junction without a jotting gets the last that was found of it, and nothing else changes.
+fn Player.note_down(edit self, puzzle: Puzzle, steps: [Step]) {
+  before = copy @work
+  var is_offered = false
+  @work.note_down(puzzle.nodes, steps)
+  for step in steps {
+    at = step.target()
+    is_free = not puzzle.nodes[at].is_inlet() and before.notes.get(at) != "30?"
+    expect before.can_note(puzzle.nodes, step) == is_free
+    if is_free { @lists[at] = step.after.temperatures }
+    is_offered = is_offered or is_free
+  }
+
+  expect (@work != before) == is_offered and @work.marks == before.marks
+  for at in 0..puzzle.nodes.size {
+    if @lists.has(at) and steps.any(step => step.target() == at) {
+      expect read_note(@work.notes[at])?.temperatures == @lists[at]
+      expect @lists[at].has(puzzle.solution[at])
+    } else {
+      expect @work.notes.get(at) == before.notes.get(at)
+    }
+  }
+}
+
 pub fn play_with_notes(puzzle: Puzzle, seed: Int) {
   var player = Player {}, rng = random.new(seed)
   player.scribble(puzzle, edit rng)
@@ -86,7 +111,12 @@ pub fn play_with_notes(puzzle: Puzzle, seed: Int) {
       :chain(steps) => {
         expect wrong is none and lone is none
         player.read(puzzle, steps)
-        player.pencil_in(puzzle, answer_of(steps))
+        if rng.below(2) == 0 {
+          player.note_down(puzzle, steps[..1 + rng.below(steps.size)])
+        } else {
+          player.pencil_in(puzzle, answer_of(steps))
+        }
+
         if rng.below(3) == 0 { player.scribble(puzzle, edit rng) }
       }
     }

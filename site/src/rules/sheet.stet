@@ -1,6 +1,7 @@
 // What the player has written, and how it's judged.
 import json { Json }
-import ./note { read_note }
+import ./hint { Step }
+import ./note { note_for, read_note }
 import ./plumbing { Node, Temperature, balances, is_balanced, shares }
 import ./puzzle { Puzzle, has_one_solution }
 import ./shortlist { Shortlist }
@@ -34,6 +35,21 @@ pub fn Sheet.shortlists(self, grid: [Int?]) -> Map<Int, Shortlist> {
 }
 
 fn Sheet.shortlist_at(self, at: Int) -> Shortlist? { read_note(try @notes.get(at)) }
+
+// Writes what some steps of a hint have found into their junctions' notes.
+pub fn Sheet.note_down(edit self, nodes: [Node], steps: [Step]) {
+  for step in steps {
+    if @can_note(nodes, step) { @notes[step.target()] = note_for(step.after) }
+  }
+}
+
+// Another tab may have changed the sheet since the hint was found, so this takes nothing on trust.
+pub fn Sheet.can_note(self, nodes: [Node], step: Step) -> Bool {
+  at = step.target()
+  if nodes[at].is_inlet() or @marks.has(at) { return false }
+
+  not @notes.has(at) or (@shortlist_at(at) is some(listed) and step.after.is_narrower_than(listed))
+}
 
 // A full grid is judged by the law and the thermometers, as the player would judge it.
 pub fn is_finished(puzzle: Puzzle, grid: [Int?]) -> Bool {

@@ -35,5 +35,9 @@ pub fn Shortlist.shared_with(self, other: Shortlist) -> Shortlist? {
   of(n => @has(n) and other.has(n))
 }
 
+pub fn Shortlist.is_narrower_than(self, other: Shortlist) -> Bool {
+  @temperatures.all(n => other.has(n)) and other.temperatures.any(n => not @has(n))
+}
+
 // Whether it skips any of its span's temperatures.
 pub fn Shortlist.has_gaps(self) -> Bool { @span.values().any(n => not @has(n)) }

@@ -31,6 +31,11 @@ fn follow() {
   if not game.is_finished { Window.focus("hint") }
 }
 
+fn note_down() {
+  coach.note_down()
+  Window.focus("hint")
+}
+
 // "Previous step" goes at the first step, so it hands the focus to "Next step".
 fn go_back() {
   coach.go_back()
@@ -82,6 +87,7 @@ view Chain(steps: [Step]) {
         "Next step"
       }
     </button>
+    if coach.can_note_down { <button on.click={note_down()}>"Note these down"</button> }
     if coach.can_go_back {
       <button class="ghost" on.click={go_back()}>"Previous step"</button>
     }
