@@ -17,3 +17,10 @@ aside :global(.panel) { margin-bottom: 0.75rem }
   /* A hint goes just under the board, so that both are on the screen. */
   .news { order: -1 }
 }
+
+/* In a low window there's no room under the board, so the panels go beside it, with a hint first. */
+@media (48rem <= width < 56rem) and (orientation: landscape) {
+  .table { grid-template-columns: minmax(0, 1fr) 21rem }
+  aside :global(.panel) { padding-inline: 0.75rem }
+  aside :global(.panel h2) { font-size: 0.95rem }
+}

@@ -1,5 +1,5 @@
-import test_tabs { css, open_tab, role }
-import ./player { dial, figure }
+import test_tabs { BrowserTab, css, open_tab, role }
+import ./player { dial, figure, open_hard_tower }
 
 with test_tabs
 
@@ -23,6 +23,32 @@ test "on a phone, the board and the keypad share the screen, and no dials overla
   expect keypad.y + keypad.height <= 720.0
   dials = tab.bounding_boxes(css(".dial"))
   for at, one in dials { expect not dials[..at].any(other => one.overlaps(other)) }
+}
+
+// Whether all of something is in a window of 820 by 600, to the right of the whole board.
+fn is_beside_board(tab: BrowserTab, selector: Str) -> Bool {
+  (board, box) = (tab.bounding_box(css(".board")), tab.bounding_box(css(selector)))
+  is_in_view = [board, box].all(
+    it => it.x >= 0.0 and it.y >= 0.0 and it.x + it.width <= 820.0 and it.y + it.height <= 600.0
+  )
+
+  is_in_view and box.x >= board.x + board.width and tab.bounding_box(css("h1")).y >= 0.0
+}
+
+test "in a low window, the hint and the keypad are beside the board" {
+  set_time_limit(120s)
+  tab = open_hard_tower()
+  tab.resize(820, 600)
+  tab.click("Hint")
+  tab.click("Show me how")
+  expect is_beside_board(tab, ".advice") and is_beside_board(tab, ".keypad")
+  tab.click("Close the hint")
+  expect is_beside_board(tab, ".keypad")
+  for building in ["Cottage", "Guesthouse", "Hotel"] {
+    tab.click(role(:tab, building))
+    tab.click(dial("A"))
+    expect is_beside_board(tab, ".keypad") and not tab.overflows_horizontally(css("html"))
+  }
 }
 
 test "random clicks and keys never break the page" {
