@@ -1,6 +1,6 @@
 // The proofs are about a Puzzle, and a player only has the drawing. These tests read the drawing
 // back in every building, and compare the two.
-import test_tabs { BrowserTab, css, open_tab, role }
+import test_tabs { BoundingBox, BrowserTab, css, open_tab, role }
 import ./player { place_of, puzzle_named }
 import ./rules/plumbing { Width, name_of }
 import ./rules/puzzle { Puzzle }
@@ -79,6 +79,30 @@ test "each collar sits on the middle of its own pipe" with test_tabs {
     collar = collars[place]
     expect (2.0 * (collar.x - pipe.x) + collar.width - pipe.width).abs() < 2.0
     expect (2.0 * (collar.y - pipe.y) + collar.height - pipe.height).abs() < 2.0
+  }
+}
+
+// The space between two round things.
+fn clearance(one: BoundingBox, other: BoundingBox) -> F64 {
+  across = one.x - other.x + (one.width - other.width) / 2.0
+  down = one.y - other.y + (one.height - other.height) / 2.0
+  (across * across + down * down).sqrt() - (one.width + other.width) / 2.0
+}
+
+test "on a desktop, each letter is clear of every collar, and far from an upright pipe's"
+    with test_tabs {
+  set_time_limit(120s)
+  tab = open_tab("/?puzzle=tower-3")
+  for (width, height) in [(1920, 1080), (1280, 800), (1024, 768)] {
+    tab.resize(width, height)
+    pipes = tab.bounding_boxes(css(".board .pipe-wide .bore"))
+    letters = tab.bounding_boxes(css(".dial .letter"))
+    expect pipes.count(pipe => pipe.height > 2.0 * pipe.width) == 2
+    for place, collar in tab.bounding_boxes(css(".board .collar circle")) {
+      is_upright = pipes[place].height > 2.0 * pipes[place].width
+      room = if is_upright { collar.width } else { collar.width / 2.0 }
+      expect letters.all(letter => clearance(letter, collar) >= room)
+    }
   }
 }
 

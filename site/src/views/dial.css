@@ -43,7 +43,16 @@
   font-size: max(10px, 0.62em);
 }
 
-.letter { left: -1.3em; background: var(--ink); color: white; box-shadow: 0 0 0 1px #fff9 }
+/* An upright pipe's collar is level with the dials beside it, so the letter goes on top. */
+.letter {
+  top: -0.2em;
+  left: calc(50% - 0.7em);
+  width: 1.4em;
+  height: 1.4em;
+  background: var(--ink);
+  color: white;
+  box-shadow: 0 0 0 1px #fff9;
+}
 .gauge {
   right: -1.4em;
   height: 2.1em;
