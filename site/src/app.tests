@@ -8,6 +8,7 @@ test "the tips open and close, and keep their keys from the grid" {
   tab.click(dial("A"))
   tab.click("Tricks of the trade, and keys")
   expect tab.is_visible(role(:dialog))
+  expect tab.count(css("dialog b", text: "Shortlists.")) == 1
   tab.press("h")
   tab.press("escape")
   expect not tab.is_visible(role(:dialog)) and figure(tab, "A") == "?"

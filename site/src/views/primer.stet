@@ -80,6 +80,13 @@ view Tips(on.close) {
       "One who's shivering stands under less than 40°, and one who's scalded under more. You never "
       "need that, but it can be a shortcut."
     </p>
+    <p>
+      <b>"Shortlists. "</b>
+      "Note what a junction could be: temperatures (10 40 70), a range (25-40), a range in steps "
+      "(10-70/3), or a mix of those, and add “even” or “odd” to thin it out. Hints start from your "
+      "shortlists, and tell you if one is wrong. “Note these down” adds what a hint has found. Any "
+      "other note is a jotting, which hints leave alone."
+    </p>
     <h3>"Keys"</h3>
     <p>"The arrows move, two digits write a temperature, and Backspace rubs it out."</p>
     <shortcuts.Sheet commands={keys.commands}/>
