@@ -7,7 +7,12 @@ var is_open = false
 pub var steps_shown = 0
 pub live can_go_back = @steps_shown > 1
 
-pub live advice: Hint? = if @is_open { hint_for(game.puzzle, game.grid, game.shortlists) } else { none }
+pub live advice: Hint? = if @is_open {
+  hint_for(game.puzzle, game.grid, game.shortlists)
+} else {
+  none
+}
+
 live steps: List<Step> = if @advice is some(:chain(chain)) { chain } else { [] }
 live steps_so_far: List<Step> = @steps[..min(@steps_shown, @steps.size)]
 pub live can_note_down = @steps_so_far.any(step => game.work.can_note(game.puzzle.nodes, step))

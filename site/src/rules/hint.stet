@@ -1,8 +1,8 @@
 // Finds a short chain of reasoning that settles one more node.
-import ./equation { Equation, Reason, allows, equations_of }
+import ./equation { Equation, Reason, allows, equations_of, holds }
 import ./puzzle { Puzzle }
-import ./shortlist { Shortlist }
-import ./solver { all_hold, first_spans, next_round }
+import ./shortlist { Shortlist, is_among }
+import ./solver { all_hold, first_spans, next_round, solves }
 import ./span { Span }
 
 // `before` is what was known of every node, and `after` is what's then known of the target.
@@ -33,6 +33,36 @@ pub fn hint_for(puzzle: Puzzle, grid: [Int?], shortlists: Map<Int, Shortlist>) -
     if shown is some(mark) and mark != puzzle.solution[at] { result is some(:mistake(_)) }
   }
 
+  // Once the marks are right, it points at a shortlist that leaves out the true temperature
+  // whenever there is one. It's the earliest of them, and never a right one.
+  spec are_marks_right = every at, shown in grid { shown is none or shown == puzzle.solution[at] }
+  claim every at in 0..grid.size {
+    if are_marks_right and is_wrong(shortlists, at, puzzle.solution) {
+      result is some(:wrong_note(first)) and first <= at
+    }
+  }
+
+  claim if result is some(:wrong_note(at)) { is_wrong(shortlists, at, puzzle.solution) }
+
+  // What it offers from a shortlist of one is the true temperature of an empty node.
+  claim if result is some(:lone_note(answer)) {
+    grid[answer.at] is none and answer.temperature == puzzle.solution[answer.at]
+  }
+
+  // No step brings back a temperature that a shortlist has crossed out.
+  claim if result is some(:chain(steps)) {
+    every step in steps {
+      if shortlists.get(step.target()) is some(listed) { is_among(step.after, listed) }
+    }
+  }
+
+  // It has no more steps than it would without the shortlists.
+  claim if result is some(:chain(steps)) {
+    usual_chain(puzzle, grid) is some(usual)
+      and steps.size <= usual.size
+      and (shortlists.size > 0 or steps.size == usual.size)
+  }
+
   // No step of a hint ever rules out the true temperature, in what it starts from or what it finds.
   claim if result is some(:chain(steps)) {
     every step in steps { is_true(step, puzzle.solution) }
@@ -46,12 +76,13 @@ pub fn hint_for(puzzle: Puzzle, grid: [Int?], shortlists: Map<Int, Shortlist>) -
     if shortlists.get(at) is some(listed) and not listed.has(truth) { return :wrong_note(at) }
   }
 
-  plain = first_spans(puzzle.nodes, grid).map(it => shortlist.filling(it))
+  plain = plain_lists(puzzle, grid)
   noted = List.filled_by(plain.size, at => match shortlists.get(at) {
     some(listed) => listed.shared_with(plain[at]) else panic("both have the true temperature")
     none => plain[at]
   })
 
+  prove are_right(noted, puzzle.solution)
   for at, listed in noted {
     if grid[at] is none and listed.value() is some(temperature) {
       return :lone_note(Answer { at, temperature })
@@ -59,7 +90,7 @@ pub fn hint_for(puzzle: Puzzle, grid: [Int?], shortlists: Map<Int, Shortlist>) -
   }
 
   equations = equations_of(puzzle.nodes)
-  usual = try easiest_chain(equations, plain, puzzle.reach)
+  usual = try usual_chain(puzzle, grid)
   moves = if noted == plain { usual } else { no_longer_than(usual, equations, noted, puzzle.reach) }
   :chain(steps_of(moves, equations, noted))
 }
@@ -80,7 +111,23 @@ pub fn answer_of(steps: [Step]) -> Answer {
   Answer { at: last.target(), temperature }
 }
 
-spec fn is_true(step: Step, temperatures: [Int]) -> Bool {
+// What each node could be, going by the grid alone.
+fn plain_lists(puzzle: Puzzle, grid: [Int?]) -> List<Shortlist> {
+  claim result.size == puzzle.nodes.size
+  claim if solves(puzzle.solution, puzzle.nodes, grid) { are_right(result, puzzle.solution) }
+
+  first_spans(puzzle.nodes, grid).map(it => shortlist.filling(it))
+}
+
+fn usual_chain(puzzle: Puzzle, grid: [Int?]) -> List<Move>? {
+  easiest_chain(equations_of(puzzle.nodes), plain_lists(puzzle, grid), puzzle.reach)
+}
+
+spec fn is_wrong(shortlists: Map<Int, Shortlist>, at: Int, solution: [Int]) -> Bool {
+  shortlists.get(at) is some(listed) and solution.get(at) is some(truth) and not listed.has(truth)
+}
+
+pub spec fn is_true(step: Step, temperatures: [Int]) -> Bool {
   are_right(step.before, temperatures)
     and temperatures.get(step.target()) is some(truth)
     and step.after.has(truth)
@@ -94,6 +141,13 @@ fn spans_of(lists: [Shortlist]) -> List<Span> { lists.map(it => it.span) }
 
 // What's left on the target's list, once one kind of reasoning has been applied to an equation.
 pub fn cross_out(equation: Equation, reason: Reason, lists: [Shortlist]) -> Shortlist {
+  claim is_among(result, lists[equation.target.at])
+  claim every temperatures: List<Int> {
+    if holds(equation, temperatures) and are_right(lists, temperatures) {
+      result.has(temperatures[equation.target.at])
+    }
+  }
+
   target = lists[equation.target.at]
   target.inside(equation.narrow(reason, spans_of(lists), target.span))
 }
@@ -105,8 +159,14 @@ fn steps_of(moves: [Move], equations: [Equation], first: [Shortlist]) -> List<St
     }
   }
 
+  claim result.size == moves.size
+  claim every step in result {
+    first.get(step.target()) is some(list) and is_among(step.after, list)
+  }
+
   var steps = List<Step>(), lists: List<Shortlist> = first
   for move in moves {
+    invariant lists.size == first.size and every at, list in lists { is_among(list, first[at]) }
     invariant every temperatures: List<Int> {
       if all_hold(equations, temperatures) and are_right(first, temperatures) {
         are_right(lists, temperatures) and every step in steps { is_true(step, temperatures) }
@@ -176,6 +236,8 @@ fn useful_moves(equations: [Equation], spans: [Span]) -> List<Move> {
 }
 
 fn trimmed(moves: [Move], goal: Int, equations: [Equation], first: [Shortlist]) -> List<Move> {
+  claim result.size <= moves.size
+
   var kept: List<Move> = moves
   for place in reverse 0..moves.size {
     move = kept.remove(place)

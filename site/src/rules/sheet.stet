@@ -26,6 +26,11 @@ pub fn Sheet.grid(self, puzzle: Puzzle) -> List<Int?> {
 
 // The notes that hints read. One that's under a mark counts for nothing.
 pub fn Sheet.shortlists(self, grid: [Int?]) -> Map<Int, Shortlist> {
+  claim every at: Int {
+    result.get(at)
+      == if 0 <= at < grid.size and grid[at] is none { @shortlist_at(at) } else { none }
+  }
+
   var found = Map<Int, Shortlist>()
   for at, shown in grid {
     if shown is none and @shortlist_at(at) is some(listed) { found[at] = listed }

@@ -4,14 +4,30 @@ import ./span { Span, within }
 // The temperatures that a node could still have, from the coldest up. Unlike a span, it can have
 // gaps. `span` is the tightest one round them, which is all that range and divisibility go by.
 pub type Shortlist { pub readonly temperatures: List<Int>, pub readonly span: Span }
+  claim not @temperatures.is_empty()
+  claim every n in @temperatures { cold <= n <= hot and within(@span, n) }
+
+pub spec fn is_among(some_of: Shortlist, all_of: Shortlist) -> Bool {
+  every n in some_of.temperatures { all_of.has(n) }
+}
+
+pub spec fn is_same(one: Shortlist, other: Shortlist) -> Bool {
+  is_among(one, other) and is_among(other, one)
+}
 
 // The temperatures that pass a test, or none if none does.
 pub fn of(passes: fn(Int) -> Bool) -> Shortlist? {
-  temperatures = List.filled_by(hot - cold + 1, n => cold + n).filter(n => passes(n))
+  claim every n: Int {
+    (result is some(listed) and listed.has(n)) == (cold <= n <= hot and passes(n))
+  }
+
+  temperatures = span.between(cold, hot).values().filter(n => passes(n))
   Shortlist { temperatures, span: try span.around(temperatures) }
 }
 
 pub fn filling(range: Span) -> Shortlist {
+  claim every n: Int { result.has(n) == (cold <= n <= hot and within(range, n)) }
+
   of(n => range.has(n)) else panic("a node's span has a temperature")
 }
 
@@ -21,17 +37,26 @@ pub fn Shortlist.size(self) -> Int { @temperatures.size }
 
 pub fn Shortlist.is_exact(self) -> Bool { @span.is_exact() }
 
-pub fn Shortlist.value(self) -> Int? { @span.value() }
+pub fn Shortlist.value(self) -> Int? {
+  claim if result is some(only) { every n in @temperatures { n == only } }
+
+  @span.value()
+}
 
 // Crosses out all that a span leaves out. If that's everything, then the two contradict each other,
 // and there's nothing to learn.
 pub fn Shortlist.inside(self, bounds: Span) -> Shortlist {
+  claim is_among(result, self)
+  claim every n in @temperatures { result.has(n) or not within(bounds, n) }
+
   temperatures = @temperatures.filter(n => bounds.has(n))
   Shortlist { temperatures, span: span.around(temperatures) else return self }
 }
 
 // What's on both lists, or none if nothing is.
 pub fn Shortlist.shared_with(self, other: Shortlist) -> Shortlist? {
+  claim every n: Int { (result is some(both) and both.has(n)) == (@has(n) and other.has(n)) }
+
   of(n => @has(n) and other.has(n))
 }
 

@@ -32,12 +32,14 @@ pub fn Span.is_in_step(self, n: Int) -> Bool {
   if @step == 0 { n == @low } else { (n - @low) % @step == 0 }
 }
 
-pub fn Span.has(self, n: Int) -> Bool { @is_in_range(n) and @is_in_step(n) }
+pub fn Span.has(self, n: Int) -> Bool {
+  claim result == within(self, n)
+
+  @is_in_range(n) and @is_in_step(n)
+}
 
 pub fn Span.values(self) -> List<Int> {
-  claim every n: Int {
-    if within(self, n) { result.has(n) }
-  }
+  claim every n: Int { result.has(n) == within(self, n) }
 
   var values = List<Int>()
   for n in @low..@high + 1 {
@@ -49,6 +51,7 @@ pub fn Span.values(self) -> List<Int> {
 
 // The tightest span that has all of these numbers.
 pub fn around(values: [Int]) -> Span? {
+  claim (result is none) == values.is_empty()
   claim if result is some(span) {
     every n in values { within(span, n) }
   }

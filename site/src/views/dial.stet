@@ -61,7 +61,9 @@ pub view Dial(at: Int) {
 
 // A screen reader hears a note in full, where the dial has to shorten it.
 fn spoken_note(at: Int) -> Text {
-  if game.shortlists.get(at) is some(listed) { return ", note: could be {explain.describe(listed)}" }
+  if game.shortlists.get(at) is some(listed) {
+    return ", note: could be {explain.describe(listed)}"
+  }
 
   game.work.notes.get(at).map(note => ", note: {note}") else ""
 }
