@@ -127,7 +127,7 @@ spec fn is_wrong(shortlists: Map<Int, Shortlist>, at: Int, solution: [Int]) -> B
   shortlists.get(at) is some(listed) and solution.get(at) is some(truth) and not listed.has(truth)
 }
 
-pub spec fn is_true(step: Step, temperatures: [Int]) -> Bool {
+spec fn is_true(step: Step, temperatures: [Int]) -> Bool {
   are_right(step.before, temperatures)
     and temperatures.get(step.target()) is some(truth)
     and step.after.has(truth)

@@ -1,23 +1,49 @@
 // Reads a player's note as a shortlist, and writes a shortlist as a note.
-import ./plumbing { Temperature }
-import ./shortlist { Shortlist }
-import ./span { Span }
+import ./plumbing { Temperature, cold, hot }
+import ./shortlist { Shortlist, is_same }
+import ./span { Span, within }
+
+part proofs/note
+
+type Stride = Int where it > 0
 
 // A single temperature is a range that ends where it starts.
-type Part = range(low: Int, high: Int, step: Int) | parity(remainder: Int)
+type Part = range(low: Temperature, high: Temperature, step: Stride) | parity(remainder: Int)
 
 // It's none if the note is a jotting.
 pub fn read_note(note: Str) -> Shortlist? {
-  var parts = List<Part>()
-  for word in note.replace(",", " ").split(' ') {
-    if not word.is_empty() { parts.push(try read_part(word)) }
+  parts = try read_parts(words_among(note.split(' ').list()))
+  if parts.is_empty() { none } else { shortlist_from(parts) }
+}
+
+fn words_among(pieces: [Str]) -> List<Str> {
+  pieces.flat_map(piece => piece.split(',').list()).filter(word => not word.is_empty())
+}
+
+// It's none if any word can't be read.
+fn read_parts(words: [Str]) -> List<Part>? {
+  claim (result is none) == any word in words { read_part(word) is none }
+  claim if result is some(parts) {
+    parts.size == words.size and every at, word in words { read_part(word) == parts[at] }
   }
 
-  if parts.is_empty() { return none }
-  only_filters = parts.all(part => part is :parity(_))
-  shortlist.of(
-    n => (only_filters or parts.any(part => part.adds(n))) and parts.all(part => part.lets_by(n))
-  )
+  var parts = List<Part>()
+  for word in words { parts.push(try read_part(word)) }
+
+  parts
+}
+
+fn shortlist_from(parts: [Part]) -> Shortlist? {
+  claim every n: Int {
+    (result is some(listed) and listed.has(n)) == (cold <= n <= hot and is_listed(parts, n))
+  }
+
+  shortlist.of(n => is_listed(parts, n))
+}
+
+fn is_listed(parts: [Part], n: Int) -> Bool {
+  is_added = parts.any(part => part.adds(n)) or parts.all(part => part is :parity(_))
+  is_added and parts.all(part => part.lets_by(n))
 }
 
 fn Part.adds(self, n: Int) -> Bool {
@@ -46,12 +72,28 @@ fn read_temperature(text: Str) -> Temperature? {
   Temperature.of(try text.trim_suffix("°").parse_digits(10))
 }
 
+// A proof can't rule out that reading runs out of memory, so this is about the calls that return.
+pub spec fn reads_as(note: Str, listed: Shortlist) -> Bool {
+  if read_note(note) returns reading { reading is some(back) and is_same(back, listed) }
+}
+
 // Even all 61 temperatures, one by one, would fit in the 200 characters of a note.
 pub fn note_for(listed: Shortlist) -> Text {
+  claim reads_as(result, listed)
+
   if listed.size() <= 4 or listed.has_gaps() {
-    return listed.temperatures.map(n => "{n}").join(" ")
+    proof list_reads_back(listed.temperatures)
+    return one_by_one(listed.temperatures)
   }
 
   Span { low, high, step } = listed.span
-  if step == 1 { "{low}-{high}" } else { "{low}-{high}/{step}" }
+  prove within(listed.span, low) and within(listed.span, high)
+  prove listed.temperatures[0] < listed.temperatures[1]
+  prove 10 <= low < high <= 70 and 0 < step <= 60
+  proof range_is_read(low, high, step)
+  range = if step == 1 { "{low}-{high}" } else { "{low}-{high}/{step}" }
+  proof word_reads_back(range, low, high, step)
+  range
 }
+
+fn one_by_one(temperatures: [Int]) -> Text { temperatures.map(n => "{n}").join(" ") }

@@ -23,12 +23,12 @@ expect read(each("10-20-30", "10-20–30", "10-70/2/2", "10-70/3°", "10 13 … 
 
 // What a player might mean by one part of a note. Some of its numbers are out of range.
 type Number = Int where 8 <= it <= 72
-type Stride = Int where 0 <= it <= 64
+type AnyStride = Int where 0 <= it <= 64
 
 type Meaning =
   | single(Number, has_degree: Bool)
   | between(Number, Number, has_long_dash: Bool)
-  | stepping(Number, Number, Stride)
+  | stepping(Number, Number, AnyStride)
   | even
   | odd
 

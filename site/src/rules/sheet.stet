@@ -1,10 +1,10 @@
 // What the player has written, and how it's judged.
 import json { Json }
 import ./hint { Step }
-import ./note { note_for, read_note }
+import ./note { note_for, read_note, reads_as }
 import ./plumbing { Node, Temperature, balances, is_balanced, shares }
 import ./puzzle { Puzzle, has_one_solution }
-import ./shortlist { Shortlist }
+import ./shortlist { Shortlist, is_among }
 
 // A note is kept in the player's own words, and is read afresh as a shortlist or a jotting.
 pub data Sheet { marks: Map<Int, Temperature> = Map(), notes: Map<Int, Text> = Map() }
@@ -43,9 +43,37 @@ fn Sheet.shortlist_at(self, at: Int) -> Shortlist? { read_note(try @notes.get(at
 
 // Writes what some steps of a hint have found into their junctions' notes.
 pub fn Sheet.note_down(edit self, nodes: [Node], steps: [Step]) {
-  for step in steps {
-    if @can_note(nodes, step) { @notes[step.target()] = note_for(step.after) }
+  // It changes no mark, no jotting and no inlet's note.
+  claim identical(@marks, old @marks)
+  claim every at, note in old @notes { read_note(note) is not none or @notes.get(at) == note }
+  claim every at, node in nodes { not node.is_inlet() or @notes.get(at) == old @notes.get(at) }
+
+  // Each note that it writes reads back as exactly what a step found. That has the true temperature
+  // if the steps are a hint's, and has nothing that the note before it had crossed out.
+  claim every at, note in @notes {
+    (old @notes).get(at) == note or any step in steps { is_noted(step, at, note, old @notes) }
   }
+
+  claim every at, _ in old @notes { @notes.has(at) }
+
+  // A later step finds more than an earlier one, so it writes over it.
+  before = copy self
+  for step in steps {
+    invariant every at, note in @notes {
+      before.notes.get(at) == note or any one in steps { is_noted(one, at, note, before.notes) }
+    }
+
+    if not before.can_note(nodes, step) { continue }
+    written = note_for(step.after)
+    prove is_noted(step, step.target(), written, before.notes)
+    @notes[step.target()] = written
+  }
+}
+
+spec fn is_noted(step: Step, at: Int, note: Str, before: Map<Int, Text>) -> Bool {
+  step.target() == at
+    and reads_as(note, step.after)
+    and (not before.has(at) or (read_note(before[at]) is some(was) and is_among(step.after, was)))
 }
 
 // Another tab may have changed the sheet since the hint was found, so this takes nothing on trust.

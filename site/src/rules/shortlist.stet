@@ -1,11 +1,12 @@
 import ./plumbing { cold, hot }
-import ./span { Span, within }
+import ./span { Span, is_rising, within }
 
 // The temperatures that a node could still have, from the coldest up. Unlike a span, it can have
 // gaps. `span` is the tightest one round them, which is all that range and divisibility go by.
 pub type Shortlist { pub readonly temperatures: List<Int>, pub readonly span: Span }
   claim not @temperatures.is_empty()
   claim every n in @temperatures { cold <= n <= hot and within(@span, n) }
+  claim is_rising(@temperatures)
 
 pub spec fn is_among(some_of: Shortlist, all_of: Shortlist) -> Bool {
   every n in some_of.temperatures { all_of.has(n) }
@@ -65,4 +66,8 @@ pub fn Shortlist.is_narrower_than(self, other: Shortlist) -> Bool {
 }
 
 // Whether it skips any of its span's temperatures.
-pub fn Shortlist.has_gaps(self) -> Bool { @span.values().any(n => not @has(n)) }
+pub fn Shortlist.has_gaps(self) -> Bool {
+  claim result or every n: Int { @has(n) == within(@span, n) }
+
+  @span.values().any(n => not @has(n))
+}

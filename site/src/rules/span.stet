@@ -10,6 +10,12 @@ pub spec fn within(span: Span, n: Int) -> Bool {
   span.low <= n <= span.high and divides(span.step, n - span.low)
 }
 
+pub spec fn is_rising(numbers: [Int]) -> Bool {
+  every later in 0..numbers.size {
+    every earlier in 0..later { numbers[earlier] < numbers[later] }
+  }
+}
+
 pub fn exactly(n: Int) -> Span { Span { low: n, high: n, step: 0 } }
 
 pub fn either(low: Int, high: Int) -> Span {
@@ -40,6 +46,7 @@ pub fn Span.has(self, n: Int) -> Bool {
 
 pub fn Span.values(self) -> List<Int> {
   claim every n: Int { result.has(n) == within(self, n) }
+  claim is_rising(result)
 
   var values = List<Int>()
   for n in @low..@high + 1 {
