@@ -39,7 +39,9 @@ pub fn Shortlist.size(self) -> Int { @temperatures.size }
 pub fn Shortlist.is_exact(self) -> Bool { @span.is_exact() }
 
 pub fn Shortlist.value(self) -> Int? {
-  claim if result is some(only) { every n in @temperatures { n == only } }
+  claim if result is some(only) {
+    every n in @temperatures { n == only }
+  }
 
   @span.value()
 }
@@ -56,7 +58,9 @@ pub fn Shortlist.inside(self, bounds: Span) -> Shortlist {
 
 // What's on both lists, or none if nothing is.
 pub fn Shortlist.shared_with(self, other: Shortlist) -> Shortlist? {
-  claim every n: Int { (result is some(both) and both.has(n)) == (@has(n) and other.has(n)) }
+  claim every n: Int {
+    (result is some(both) and both.has(n)) == (@has(n) and other.has(n))
+  }
 
   of(n => @has(n) and other.has(n))
 }
