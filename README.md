@@ -59,26 +59,32 @@ These are proved by `stet prove`. The proofs cover calls that return, so they do
 - The grid has each thermometer's reading, and the player's marks elsewhere. It counts as finished if it's that solution, and not otherwise.
 - A junction is judged to leak just when it and all its feeds are filled in, and it isn't their weighted average. So right numbers never leak.
 - A hint points at a wrong mark whenever there is one, and never at a right one. No step of a hint rules out the true temperature, and the number that it offers is the true one. That it ends by settling a number is checked on every call, and that a hint is found is only tested.
+- Once the marks are right, a hint points at the earliest shortlist that leaves out the true temperature whenever there is one, and never at a right one. What it offers from a shortlist of one is true. Only the notes of empty nodes count. That a note's text is read as the rules above say is only tested.
+- No step of a hint finds a temperature that's off that node's shortlist, and a chain has no more steps than it would without the shortlists.
+- "Note these down" changes no mark, no jotting and no inlet's note, and removes no note. Each note that it writes reads back as exactly what one of the steps found, so it has the true temperature, and it has nothing that the shortlist before it left out. That it's given the steps so far, and writes the last that they found of each junction, is only tested.
 - Start over rubs out only after the player has said yes. That it's in the puzzle that the question named, and that nothing else changes meanwhile, is only tested.
 
 The proofs stop at those values, and say nothing of how they're worded or drawn.
 
-These are only tested, on a sample of each building by `stet test`, and on all 39,996 puzzles by `slow/every_puzzle.sh`. That takes about ten minutes, so run it after a change to the generator, the solver or the hints.
+These are only tested, on a sample of each building by `stet test`, and on all 39,996 puzzles by `slow/every_puzzle.sh`. That takes about twenty minutes, so run it after a change to the generator, the solver or the hints.
 
 - Every address gives a puzzle, and hints alone lead to its solution.
 - A puzzle has no thermometer to spare at its building's depth of reasoning, and can't be solved with less depth. A model that shares no code with the solver checks this (`by_hand.tests`).
 - Each sum in a hint is its junction's own, each reason is already known, and each "so" follows from the reasons that are given for it. A reader checks this from the pipes, the grid and the words alone (`reader.tests`). The script follows the hints from an empty grid, so hints for other grids are only sampled.
+- With drawn shortlists and jottings, right and wrong, hints still lead to the solution. They come in the right order, start from exactly the shortlists, and cross out something new at each step. "Note these down" writes all that it should (`note_taker.tests`). The script draws one game's notes for each puzzle.
 
 These are only tested, on a few puzzles.
 
 - The drawn pipes, dials and bathers match the puzzle, in at least two puzzles of each building. A pipe's width is read from its class and its "×2" collar, and one pipe of each width is measured on the screen.
+- With no shortlists, the hints for the first 25 puzzles of each building are word for word what they were before hints read notes.
+- A note is read as a model says, on drawn notes (`note.tests`), and the dial, the field and a screen reader's label show that reading (`shortlists.tests`).
 - The page shows the sums, leaks and hints that were worked out, and a finished grid turns the water on.
 - Undo and Redo retrace each change, until another tab changes the same puzzle. A tab that has missed another's save doesn't write over it (`keeping.tests`).
 - A refused number writes nothing, and has no effect on the next. A model checks drawn keystrokes, and every number from 00 to 99 on each kind of dial (`refusing.tests`).
 - Damage to one puzzle's saved marks costs no other puzzle anything, on drawn saves (`damage.tests`).
 - Start over's question names its puzzle, keeps the keys from the game, and closes when another puzzle opens (`starting_over.tests`).
 - Each button of a hint or the finale leaves the focus on a button (`focus.tests`).
-- Typing, the focus, notes, saving, links, and the layout on a phone.
+- Typing, the focus, notes, saving, links, the layout on a phone and in a window of 820 by 600, and the space between letters and collars.
 
 To check it all, run `stet prove --thorough` and `stet test --thorough --scripts`.
 
@@ -86,16 +92,18 @@ To check it all, run `stet prove --thorough` and `stet test --thorough --scripts
 
 - A bather shivers under 40° and is scalded over it. That's a true clue, but the solver and the hints never use it.
 - Solving a puzzle doesn't change its temperatures, so at the end each shower gets a mixer of its own, which is why the bathers cheer up.
+- In a window that's wider than it's tall, the panels are beside the board from 768 pixels wide, and otherwise from 896. Under 896, an open hint comes before the keypad.
 - Links and saved marks name a puzzle by its building and number. A change to the generator or the solver can give those a different puzzle, and a test pins the first hundred of each building to warn of that.
 
 ## The code
 
 | In site/src | What it has |
 |-|-|
-| `rules/plumbing`, `puzzle`, `sheet` | The law of the pipes, a puzzle that can't break it, and the player's marks |
+| `rules/plumbing`, `puzzle`, `sheet` | The law of the pipes, a puzzle that can't break it, and the player's marks and notes |
 | `rules/deduction` | What range and divisibility let a player cross out, for the proofs alone |
 | `rules/span`, `equation`, `solver` | Reasoning by range and divisibility |
 | `rules/building`, `plumber`, `generator` | Seeded puzzles |
+| `rules/shortlist`, `note` | The temperatures that a node could still have, and how a note spells them |
 | `rules/hint`, `explain`, `sums` | Short chains of reasoning, and their words |
 | `rules/progress` | What's saved, and what can be salvaged when it's damaged |
 | `game`, `coach`, `keys` | The page's state |

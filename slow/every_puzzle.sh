@@ -1,6 +1,6 @@
 #!/bin/sh
 # Makes every one of the 39,996 puzzles, solves it by trial, by hand and by hints, and reads those
-# hints' words. It takes about ten minutes, so the gate doesn't run it.
+# hints' words, with notes and without. It takes about twenty minutes, so the gate doesn't run it.
 set -eu
 cd "$(dirname "$0")/.."
 
