@@ -31,7 +31,7 @@ A note has up to 200 characters, and the field keeps your own text. It's a **sho
 
 Temperatures and ranges add to the list. "Even" and "odd" then filter it, and on their own they filter 10 to 70. Any other note, or one that leaves no temperature, is a **jotting**, which is never judged. So is a note of just spaces or commas. A note under a mark counts for nothing.
 
-- Under the field, the page says what it read, or "Hints won't read this note." It names every temperature, unless there are more than five in even steps.
+- Under the field, the page says what it read, or "Hints won't read this note." More than five in even steps are given as a range, as they are in a hint, but a list with gaps is spelled out if it has 12 or fewer.
 - A dial shows a shortlist as "10 40 70", "25–40" or "10 13 … 70", or else as its count, "6 left". A long jotting is cut to fit. A screen reader hears the whole jotting, or what the shortlist could be.
 - A shortlist is never a mark, so it can't leak or finish the grid. Only a hint tells whether it's right.
 - **Hints read them.** A hint looks for a wrong mark, then a shortlist that leaves out the true temperature, and then a shortlist of one, which it offers at once to pencil in. It takes the earliest letter of each kind. "Rub it out" removes a wrong note.

@@ -110,14 +110,32 @@ fn right_side(step: Step) -> Text {
   "{letters} {if constant < 0 { "−" } else { "+" }} {constant.abs()}"
 }
 
+// More than five in even steps are given as a range, unless they're part of a short list with gaps.
 pub fn describe(options: Shortlist) -> Text {
-  if options.size() <= 5 or options.has_gaps() {
-    return listed(options.temperatures.map(it => "{it}°"), " or ")
+  is_spelled_out = options.size() <= 12 and options.has_gaps()
+  var phrases = List<Text>(), rest: [Int] = options.temperatures
+  while not rest.is_empty() {
+    run = even_run(rest)
+    if is_spelled_out or run.size <= 5 {
+      phrases.push("{rest[0]}°")
+      rest = rest[1..]
+    } else {
+      (range, step) = ("from {run[0]}° to {run[run.size - 1]}°", run[1] - run[0])
+      phrases.push(if step == 1 { range } else { "{range} in steps of {step}" })
+      rest = rest[run.size..]
+    }
   }
 
-  Span { low, high, step } = options.span
-  range = "from {low}° to {high}°"
-  if step == 1 { range } else { "{range} in steps of {step}" }
+  listed(phrases, " or ")
+}
+
+// The first of some numbers, for as long as they keep the same step.
+fn even_run(numbers: [Int]) -> [Int] {
+  for at in 2..numbers.size {
+    if numbers[at] - numbers[at - 1] != numbers[1] - numbers[0] { return numbers[..at] }
+  }
+
+  numbers
 }
 
 // A few characters, to fit beside a dial.

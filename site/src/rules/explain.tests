@@ -84,6 +84,11 @@ fn noted(note: Str) -> Shortlist { read_note(note) else panic("that's a jotting"
 expect shorthand(noted("10 11 50 70")) == "10 11 50 70"
 expect shorthand(noted("10-12 50 70")) == "5 left" and shorthand(noted("10-14")) == "10–14"
 expect describe(noted("10-20/2 24")) == "10°, 12°, 14°, 16°, 18°, 20° or 24°"
+expect describe(noted("10-20 50")).starts_with("10°, 11°, 12°")
+expect describe(noted("10 12-70")) == "10° or from 12° to 70°"
+
+expect describe(noted("10-30 33 34 40-70/3"))
+  == "from 10° to 30°, 33°, 34° or from 40° to 70° in steps of 3"
 
 // All the words for one step in the hut, when D, E and F have these shortlists.
 fn told_of(letters: Str, reason: Reason, junctions: [Str]) -> List<Text> {

@@ -39,7 +39,16 @@ fn read_fact(phrase: Str) -> Fact {
     ["from", low, "to", high] => :from_to(read_number(low), read_number(high), 1)
     ["from", low, "to", high, "in", "steps", "of", step] =>
       :from_to(read_number(low), read_number(high), read_number(step))
-    else => :one_of(plain.replace(" or ", ", ").split_text(", ").map(it => read_number(it)))
+    [number] => :one_of([read_number(number)])
+    else => {
+      choices = plain.replace(" or ", ", ").split_text(", ").map(it => Text(it))
+      if choices.size < 2 { panic("that says nothing about a number") }
+      :one_of(choices.flat_map(it => if it.has(' ') {
+        read_fact(it).examples()
+      } else {
+        [read_number(it)]
+      }))
+    }
   }
 }
 
