@@ -51,7 +51,8 @@ test "a note has up to 200 characters, and a long jotting is cut to fit its dial
   for width in [1280, 360] {
     tab.resize(width, 800)
     for note in ["W".repeat(200), "a b ".repeat(50)] {
-      write_note(tab, "G", note)
+      write_note(tab, "G", "")
+      tab.paste("Note", note)
       expect tab.attribute("Note", "maxlength") == "200" and tab.value("Note") == note
       (face, text) = (tab.bounding_box(dial("G")), tab.bounding_box(css(".note")))
       expect face.x <= text.x and text.x + text.width <= face.x + face.width
