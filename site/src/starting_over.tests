@@ -23,11 +23,11 @@ test "Start over asks first, and what it rubs out comes back with one Undo" {
   for key in ["4", "5", "ctrl+z", "enter"] { tab.press(key) }
 
   expect not is_asking(tab) and figure(tab, "E") == "30°"
-  expect figure(tab, "F") == "?" and tab.has_text(dial("F"), "even")
+  expect figure(tab, "F") == "?" and tab.has_text(dial("F"), "10 12 … 70")
   start_over(tab)
   expect figure(tab, "E") == "?" and tab.count(css(".note")) == 0 and tab.is_focused(dial("F"))
   tab.click("Undo")
-  expect figure(tab, "E") == "30°" and tab.has_text(dial("F"), "even")
+  expect figure(tab, "E") == "30°" and tab.has_text(dial("F"), "10 12 … 70")
 }
 
 test "keeping the marks changes nothing, not even a hint's step or half a number" {
