@@ -7,10 +7,16 @@ It's written in Stet. Stet's pages are experimental, and this one has only been 
     stet run --watch    # serves it at http://127.0.0.1:8080, and needs Node 22.15 or later
     stet release        # writes the site to site/dist
 
+## An open question for the owner
+
+**May a junction show a fraction while the taps are being tried?** The ticket for that lets any inlet turn, but SPEC.md says that every junction's temperature is a whole number and an exact average. The pipes are only laid to make that so for the solution. In Tower No. 3, turning B would put R at 31⅔°. The ticket doesn't mention the rule, so the rule stands, and such a turn is refused with its reason.
+
+In the first 300 puzzles of each building, that refuses 5% of first turns in a Cottage, 32% in a Guesthouse, 26% in a Hotel and 52% in a Tower. In 8 of those 1,200 puzzles, no inlet turns at all. Showing exact fractions would let every inlet turn, if the rule is only meant for the solution.
+
 ## How to play
 
 - Pick a dial and type two digits, or use the keypad. An inlet has Cold and Hot buttons. An empty junction can hold a note. A click or Space on a selected inlet turns it, and Enter leaves it as it is.
-- Digits always go in pairs. A first digit that can't begin a temperature for that dial shows as any other does ("8_"), and the reason appears at once. The second digit ends the number, which is refused whole and writes nothing. The reason stays until you type again or move on, and Enter on the same dial is neither. A thermometer only ever shows its reading.
+- Digits always go in pairs. A first digit that can't begin a temperature for that dial shows as any other does ("8_"), and the reason appears at once. The second digit ends the number, which is refused whole and writes nothing. The reason stays until you type again or move on, and Enter on the same dial is neither. A thermometer never shows what's typed.
 - The page can't tell a stray digit from half a number, so a stray digit pairs with the next unless you take it back. Backspace, Erase, Escape, Enter and picking a dial each drop a half number.
 - The panel lists each sum that the selected dial is part of. A junction leaks when its numbers don't add up.
 - **Hint** first says where to look. Ask for more, and it explains the range or the divisibility a step at a time. If one of your marks or shortlists is wrong, it points at that instead.
@@ -32,12 +38,23 @@ A note has up to 200 characters, and the field keeps your own text. It's a **sho
 Temperatures and ranges add to the list. "Even" and "odd" then filter it, and on their own they filter 10 to 70. Any other note, or one that leaves no temperature, is a **jotting**, which is never judged. So is a note of just spaces or commas. A note under a mark counts for nothing.
 
 - Under the field, the page says what it read, or "Hints won't read this note." More than five in even steps are given as a range, as they are in a hint, but a list with gaps is spelled out if it has 12 or fewer.
-- A dial shows a shortlist as "10 40 70", "25–40" or "10 13 … 70", or else as its count, "6 left". A long jotting is cut to fit. A screen reader hears the whole jotting, or what the shortlist could be.
+- A dial shows a shortlist as "10 40 70", "25–40" or "10 13 … 70", or else as its count, "6 left". A long jotting is cut to fit. The dial's letter keeps clear of either, on a phone too. A screen reader hears the whole jotting, or what the shortlist could be.
 - A shortlist is never a mark, so it can't leak or finish the grid. Only a hint tells whether it's right.
 - **Hints read them.** A hint looks for a wrong mark, then a shortlist that leaves out the true temperature, and then a shortlist of one, which it offers at once to pencil in. It takes the earliest letter of each kind. "Rub it out" removes a wrong note.
 - Otherwise its chain starts from exactly the temperatures on each shortlist. Each step crosses out something new, and none brings anything back. It never has more steps than it would without the notes.
 - A change to a shortlist's temperatures closes an open hint. Editing a jotting, or writing the same temperatures another way, leaves it open.
 - **Hints write them.** "Note these down" writes all that the steps up to this one have found into those junctions' notes, as one step of Undo. It closes the hint, and leaves the focus on Hint. It skips inlets and junctions that have a jotting, and isn't offered if it would write nothing. "Pencil in" writes only the mark.
+
+## Trying the taps
+
+Once the water's on, one click, tap or Space on an inlet turns it from cold to hot, or from hot to cold. Several can be turned together. The dials and thermometers below show their new temperatures, the pipes take the new colors, and a screen reader hears each temperature that changed.
+
+- **An inlet won't turn if that would leave a junction between two whole degrees.** Nothing changes, and the finale names the first such junction, until an inlet turns or the taps go back. This goes by how the other inlets stand, so turning one back can be refused too, but retracing your turns never is. See the open question above.
+- Each shower's mixer stays set for its solved temperature. A bather whose water is warmer is scalded ("too hot"), one whose water is colder shivers ("too cold"), and the others sing. If the water is still on its way down, the first turn brings it to the showers at once.
+- Tab reaches the board, and the arrows move about it. A finished board shows no selection, but rings the dial that has the keyboard's focus. Enter, digits, C, H and Backspace change nothing.
+- The finale invites you to try an inlet, or says that none will turn. While any is turned, it doesn't say that everyone is singing, and offers "Put the taps back". That restores the solved temperatures, and leaves the focus on "Next puzzle".
+- A turn isn't saved, and isn't a step of Undo. The taps go back on a reload, when another puzzle opens, and whenever the grid stops being finished.
+- Trying the taps never changes your marks, your notes or which puzzles you've solved, and never turns the water off. With every inlet back as it was solved, the building is exactly as you finished it.
 
 ## What's saved
 
