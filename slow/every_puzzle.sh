@@ -1,6 +1,7 @@
 #!/bin/sh
-# Makes every one of the 39,996 puzzles, solves it by trial, by hand and by hints, and reads those
-# hints' words, with notes and without. It takes about twenty minutes, so the gate doesn't run it.
+# Makes every one of the 39,996 puzzles, solves it by trial, by hand and by hints, reads those
+# hints' words, with notes and without, and tries its taps. It takes about twenty minutes, so the
+# gate doesn't run it.
 set -eu
 cd "$(dirname "$0")/.."
 

@@ -5,7 +5,7 @@ import ./plumbing { Node }
 
 // Runs the water down from the inlets whose bits are set in `hot_inlets`. It shares no code with
 // the rules, and gives none if some junction isn't a whole number.
-fn run_water(nodes: [Node], hot_inlets: Int) -> List<Int>? {
+pub fn run_water(nodes: [Node], hot_inlets: Int) -> List<Int>? {
   var temperatures = List<Int>(), bits = hot_inlets
   for node in nodes {
     if node.feeds.is_empty() {
