@@ -1,6 +1,7 @@
 import ../coach
 import ../game
 import ../rules/plumbing { name_of }
+import ../taps
 import ./bather { Bather, Mood }
 import ./dial { Dial }
 import ./house { House }
@@ -37,13 +38,13 @@ pub view Board() {
         <House address={game.address}/>
         <Mains width={@width}/>
         for at, node in @nodes key at {
-          if node.is_inlet() { <Supply inlet={node} water={game.grid[at]}/> }
+          if node.is_inlet() { <Supply inlet={node} water={taps.grid[at]}/> }
           for pipe in node.feeds key pipe.from {
             <PipeRun
               from={center(@nodes[pipe.from])}
               to={center(node)}
               width={pipe.width}
-              water={game.grid[pipe.from]}
+              water={taps.grid[pipe.from]}
               is_lit={at == (coach.junction else game.selected) and not game.is_finished}
               is_running={@nodes[pipe.from].row < @wet_rows}
             />

@@ -3,12 +3,13 @@ import ../coach
 import ../game
 import ../rules/explain
 import ../rules/plumbing { hot, name_of }
+import ../taps
 import ./layout
 
 // The face of one inlet or junction. It's a real button, laid over the drawing.
 pub view Dial(at: Int) {
   live node = game.puzzle.nodes[at]
-  live shown = game.grid[at]
+  live shown = taps.grid[at]
   live place = layout.center(@node)
   live is_metered = game.puzzle.has_thermometer(at)
   live is_selected = game.selected == at and not game.is_finished
@@ -28,7 +29,7 @@ pub view Dial(at: Int) {
     aria-label="{title_of(at)}, {@reading}{if @is_leaking { ", leaking" } else { "" }}"
     aria-current={if @is_selected { "true" }}
     tabindex={if @is_selected { 0 } else { -1 }}
-    on.click={game.press(at)}
+    on.click={if game.is_finished { taps.turn(at) } else { game.press(at) }}
     // People end a number with Enter, so that mustn't turn an inlet as a press does.
     on.keydown.enter.prevent={game.pick(at)}
   >

@@ -4,7 +4,7 @@ import ./layout { Point, eaves, wall }
 const hot_main = eaves + 16
 const cold_main = eaves + 30
 
-// A pipe takes the color of the water that's pencilled in at its top.
+// A pipe takes the color of the water that the dial at its top shows.
 pub view PipeRun(
   from: Point,
   to: Point,

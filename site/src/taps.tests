@@ -1,0 +1,131 @@
+// Trying the taps of a finished building. player.tests has the pipes of Cottage No. 1.
+import test_tabs { BrowserTab, css, open_tab, wait }
+import ./player { dial, figure, finish, nearly_finish, pencil, place_of, puzzle_named }
+import ./views/layout
+
+with test_tabs
+
+const solved = "10 70 10 70 30 50 40 20 60 25 55"
+
+fn open_finished(slug: Str) -> BrowserTab {
+  tab = open_tab("/?puzzle={slug}")
+  finish(tab, slug)
+  wait(5s)
+  tab
+}
+
+fn dials(tab: BrowserTab) -> Text { tab.texts(css(".dial .figure")).join(" ").replace("°", "") }
+
+fn figures(tab: BrowserTab, letters: Str) -> Text {
+  letters.words().list().map(letter => figure(tab, letter)).join(" ")
+}
+
+test "a click turns an inlet, and the dials below it follow" {
+  tab = open_finished("cottage-1")
+  tab.click(dial("A"))
+  expect dials(tab) == "70 70 10 70 70 50 40 70 60 25 55" and tab.count(css(".leaking")) == 0
+  expect tab.texts(css(".dial .word")) == ["hot", "hot", "cold", "hot"]
+  expect tab.name_of(dial("H")) == "Thermometer H, 70°"
+  tab.click(dial("D"))
+  expect dials(tab) == "70 70 10 10 70 50 10 70 60 10 10"
+  tab.click(dial("A"))
+  expect dials(tab) == "10 70 10 10 30 50 10 20 60 10 10"
+}
+
+test "a click on a junction or a thermometer turns nothing" {
+  tab = open_finished("cottage-1")
+  tab.click(dial(each("E", "H")))
+  expect dials(tab) == solved
+}
+
+test "the pipes and the supplies take the new water" {
+  tab = open_finished("cottage-1")
+  tab.click(dial("B"))
+  water = [10, 10, 10, 70, 10, 10, 40, 10, 10, 25, 55]
+  for at, node in puzzle_named("cottage-1").nodes {
+    for pipe in node.feeds {
+      bore = css(".bore[d='M{place_of(tab, pipe.from)}L{place_of(tab, at)}']")
+      expect tab.attribute(bore, "stroke") == "hsl({layout.hue(water[pipe.from])} 80% 62%)"
+    }
+  }
+
+  expect tab.count(css(".supply.hot.shut")) == 3 and tab.count(css(".supply.cold.shut")) == 1
+}
+
+test "a turn isn't saved, and the taps go back on a reload or when another puzzle opens" {
+  tab = open_finished("cottage-1")
+  saved = tab.stored(:local, "shower-pipes")
+  tab.click(dial("C"))
+  expect dials(tab) == "10 70 70 70 30 70 70 20 70 70 70"
+  expect tab.stored(:local, "shower-pipes") == saved and tab.stored_keys(:local).size == 1
+  expect tab.is_visible("You've plumbed 1 building.")
+  tab.reload()
+  expect dials(tab) == solved
+  tab.click(dial("C"))
+  tab.click("Next number")
+  tab.click("Previous number")
+  expect dials(tab) == solved
+}
+
+test "a turn isn't carried from one finished building to another" {
+  tab = open_finished("guesthouse-3")
+  guesthouse = dials(tab)
+  tab.click("Cottage")
+  finish(tab, "cottage-1")
+  tab.click(dial("A"))
+  tab.back()
+  expect dials(tab) == guesthouse
+  tab.click(dial("C"))
+  tab.forward()
+  expect dials(tab) == solved
+}
+
+test "a turn isn't a step of Undo, and the taps go back when the grid is unfinished" {
+  tab = open_tab("/")
+  nearly_finish(tab)
+  pencil(tab, "K", "25")
+  tab.click(dial("A"))
+  tab.press("ctrl+z")
+  expect dials(tab) == "10 70 10 70 30 50 40 20 60 ? 55" and not tab.is_visible("The water's on!")
+  tab.press("ctrl+shift+z")
+  expect dials(tab) == solved and tab.is_visible("The water's on!")
+}
+
+test "each tab has its own taps, which go back when another tab clears the grid" {
+  tab = open_finished("cottage-1")
+  other = open_tab("/?puzzle=cottage-1")
+  tab.click(dial("A"))
+  other.click(dial("D"))
+  expect figures(tab, "A D") == "70° 70°" and figures(other, "A D") == "10° 10°"
+  other.click("Play this one again")
+  expect dials(tab) == "? ? ? ? ? ? ? 20 ? ? 55"
+  other.click("Undo")
+  expect dials(tab) == solved and dials(other) == solved
+}
+
+test "two inlets of a guesthouse are turned together" {
+  tab = open_finished("guesthouse-3")
+  expect figures(tab, "Q R S T") == "46° 15° 35° 31°"
+  tab.click(dial("C"))
+  expect figures(tab, "Q R S T") == "50° 45° 60° 34°"
+  tab.click(dial("D"))
+  expect figures(tab, "Q R S T") == "50° 40° 35° 13°"
+}
+
+test "a tower's side inlets turn, and playing it again brings back its thermometers' readings" {
+  tab = open_finished("tower-3")
+  tab.click(dial("K"))
+  tab.click(dial("P"))
+  expect figures(tab, "K Q U V P T X Y") == "70° 50° 60° 28° 10° 20° 37° 15°"
+  tab.click("Play this one again")
+  expect dials(tab) == "{"? ".repeat(19)}22 ? ? 65"
+}
+
+// Turning B of Tower No. 3 would make R (2×30 + 35) ÷ 3.
+test "an inlet won't turn if a junction wouldn't be a whole number" {
+  tab = open_finished("tower-3")
+  tab.click(dial("K"))
+  before = dials(tab)
+  tab.click(dial("B"))
+  expect dials(tab) == before
+}
