@@ -9,7 +9,8 @@ data Trial { address: Address, temperatures: List<Int> }
 var latest: Trial? = none
 
 live trial = if game.is_finished and @latest?.address == game.address { @latest } else { none }
-live temperatures = @trial?.temperatures else game.puzzle.solution
+pub live has_been_tried = @trial is not none
+pub live temperatures = @trial?.temperatures else game.puzzle.solution
 
 // What the dials and the pipes show.
 pub live grid: List<Int?> = @trial?.temperatures.map(it => some(it)) else game.grid

@@ -6,6 +6,7 @@ import ./views/layout
 with test_tabs
 
 const solved = "10 70 10 70 30 50 40 20 60 25 55"
+const all_singing = "just right, just right, just right, just right"
 
 fn open_finished(slug: Str) -> BrowserTab {
   tab = open_tab("/?puzzle={slug}")
@@ -20,16 +21,34 @@ fn figures(tab: BrowserTab, letters: Str) -> Text {
   letters.words().list().map(letter => figure(tab, letter)).join(" ")
 }
 
-test "a click turns an inlet, and the dials below it follow" {
+fn tubs(tab: BrowserTab) -> Text { tab.texts(css(".caption")).join(", ") }
+
+test "a click turns an inlet, and the dials and the bathers below it follow" {
   tab = open_finished("cottage-1")
   tab.click(dial("A"))
   expect dials(tab) == "70 70 10 70 70 50 40 70 60 25 55" and tab.count(css(".leaking")) == 0
   expect tab.texts(css(".dial .word")) == ["hot", "hot", "cold", "hot"]
   expect tab.name_of(dial("H")) == "Thermometer H, 70°"
+  expect tubs(tab) == "too hot, just right, just right, just right"
   tab.click(dial("D"))
   expect dials(tab) == "70 70 10 10 70 50 10 70 60 10 10"
+  expect tubs(tab) == "too hot, just right, too cold, too cold"
+  expect tab.texts(css(".cry")) == ["Ow!", "Ahh!", "Brr!", "Brr!"]
+  expect tab.count(css("[aria-label='The bather under K is shivering']")) == 1
+  expect tab.count(css(".spray")) == 4 and tab.count(css(".mixer.hot")) == 4
   tab.click(dial("A"))
   expect dials(tab) == "10 70 10 10 30 50 10 20 60 10 10"
+  expect tubs(tab) == "just right, just right, too cold, too cold"
+}
+
+test "a turn reaches the bathers at once, while the water is still on its way down" {
+  tab = open_tab("/")
+  finish(tab, "cottage-1")
+  expect tubs(tab) == "under 40°, over 40°, under 40°, over 40°"
+  tab.click(dial("A"))
+  expect tubs(tab) == "too hot, just right, just right, just right"
+  tab.click(dial("A"))
+  expect tubs(tab) == all_singing and tab.count(css(".current")) == 14
 }
 
 test "a click on a junction or a thermometer turns nothing" {
@@ -87,8 +106,12 @@ test "a turn isn't a step of Undo, and the taps go back when the grid is unfinis
   tab.click(dial("A"))
   tab.press("ctrl+z")
   expect dials(tab) == "10 70 10 70 30 50 40 20 60 ? 55" and not tab.is_visible("The water's on!")
+  expect tubs(tab) == "under 40°, over 40°, under 40°, over 40°"
+  expect tab.count(css(".current, .spray, .mixer")) == 0
   tab.press("ctrl+shift+z")
   expect dials(tab) == solved and tab.is_visible("The water's on!")
+  wait(5s)
+  expect tubs(tab) == all_singing
 }
 
 test "each tab has its own taps, which go back when another tab clears the grid" {
@@ -108,8 +131,10 @@ test "two inlets of a guesthouse are turned together" {
   expect figures(tab, "Q R S T") == "46° 15° 35° 31°"
   tab.click(dial("C"))
   expect figures(tab, "Q R S T") == "50° 45° 60° 34°"
+  expect tubs(tab) == "too hot, too hot, too hot, too hot"
   tab.click(dial("D"))
   expect figures(tab, "Q R S T") == "50° 40° 35° 13°"
+  expect tubs(tab) == "too hot, too hot, just right, too cold"
 }
 
 test "a tower's side inlets turn, and playing it again brings back its thermometers' readings" {
@@ -117,6 +142,7 @@ test "a tower's side inlets turn, and playing it again brings back its thermomet
   tab.click(dial("K"))
   tab.click(dial("P"))
   expect figures(tab, "K Q U V P T X Y") == "70° 50° 60° 28° 10° 20° 37° 15°"
+  expect tubs(tab) == "too hot, too hot, just right, too cold, too cold"
   tab.click("Play this one again")
   expect dials(tab) == "{"? ".repeat(19)}22 ? ? 65"
 }

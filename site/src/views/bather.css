@@ -52,6 +52,7 @@
   stroke-dasharray: 8 7;
   animation: pour 0.25s linear infinite;
 }
+.scalded .spray { stroke: var(--hot) }
 .bubbles {
   fill: #fff8;
   stroke: #6dbbe0;

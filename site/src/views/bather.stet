@@ -1,13 +1,19 @@
 import ../rules/plumbing { comfortable }
 
-pub table Mood | cry: Str | caption: Str {
-  shivering    | "Brr!"   | "under 40°"
-  scalded      | "Ow!"    | "over 40°"
-  singing      | "Ahh!"   | "just right"
+// A tub gives a clue while the water's off, and a verdict once it's on.
+pub table Mood | cry: Str | clue: Str   | verdict: Str {
+  shivering    | "Brr!"   | "under 40°" | "too cold"
+  scalded      | "Ow!"    | "over 40°"  | "too hot"
+  singing      | "Ahh!"   | "at 40°"    | "just right"
 }
 
 pub fn mood_at(temperature: Int) -> Mood {
   if temperature < comfortable { :shivering } else { :scalded }
+}
+
+pub fn mood_with_mixer(temperature: Int, set_for: Int) -> Mood {
+  if temperature == set_for { return :singing }
+  if temperature < set_for { :shivering } else { :scalded }
 }
 
 table Guest | skin: Literal | color: Literal {
@@ -19,16 +25,18 @@ table Guest | skin: Literal | color: Literal {
 }
 
 // One shower, drawn downward from the middle of the junction that runs it.
-pub view Bather(turn: Int, mood: Mood) {
+pub view Bather(turn: Int, mood: Mood, is_running: Bool) {
   live guest = Guest.all[turn % Guest.all.size]
 
   <g class={mood.name} style.--turn={turn % 5}>
     <path class="chrome" d="M-4 0V42Q-17 44 -19 55H19Q17 44 4 42V0z"/>
-    if mood == :singing {
+    if is_running {
       <path
         class="spray"
         d="M-16 57L-42 147M-10 59L-29 147M-4 57L-12 147M4 60L12 147M10 57L29 147M16 59L42 147"
       />
+      <path class="mixer hot" d="M0 39a7 7 0 0 0 0 14z"/>
+      <path class="mixer cold" d="M0 39a7 7 0 0 1 0 14z"/>
     }
     <g class="person">
       <g class="skin" fill={@guest.skin}><Figure mood={mood}/></g>
@@ -38,7 +46,7 @@ pub view Bather(turn: Int, mood: Mood) {
     </g>
     <Weather mood={mood}/>
     <text class="cry" x="39" y="76" transform="rotate(10 39 76)">{mood.cry}</text>
-    <Tub caption={mood.caption}/>
+    <Tub caption={if is_running { mood.verdict } else { mood.clue }}/>
   </g>
 }
 
@@ -95,15 +103,11 @@ view Weather(mood: Mood) {
       d="M-17 56l3 13l4 -13l3 7l3 -7l4 10l3 -10l3 6l3 -6l4 15l4 -15z"
     />
     :scalded => <path class="steam" d="M-42 92q-6 -7 0 -14t0 -14M-31 84q-6 -7 0 -14t0 -14"/>
-    :singing => {
-      <path class="mixer hot" d="M0 39a7 7 0 0 0 0 14z"/>
-      <path class="mixer cold" d="M0 39a7 7 0 0 1 0 14z"/>
-      <g class="bubbles">
-        <circle cx="-44" cy="88" r="6"/>
-        <circle cx="-35" cy="70" r="4"/>
-        <circle cx="50" cy="95" r="3.5"/>
-      </g>
-    }
+    :singing => <g class="bubbles">
+      <circle cx="-44" cy="88" r="6"/>
+      <circle cx="-35" cy="70" r="4"/>
+      <circle cx="50" cy="95" r="3.5"/>
+    </g>
   }
 }
 

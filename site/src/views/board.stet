@@ -2,22 +2,25 @@ import ../coach
 import ../game
 import ../rules/plumbing { name_of }
 import ../taps
-import ./bather { Bather, Mood }
+import ./bather { Bather }
 import ./dial { Dial }
 import ./house { House }
 import ./layout { center }
 import ./pipes { Mains, PipeRun, Supply }
 
 // How many rows the water has run down, since the grid was finished.
-var wet_rows = 0
+var rows_run = 0
+
+// Trying a tap shows its effect at once, even if the water was still on its way down.
+live wet_rows = if taps.has_been_tried { game.address.building.rows } else { @rows_run }
 
 task run_water {
   restart on game.is_finished, game.address
 
-  @wet_rows = 0
-  while game.is_finished and @wet_rows < game.address.building.rows {
+  @rows_run = 0
+  while game.is_finished and @rows_run < game.address.building.rows {
     await sleep(400ms)
-    @wet_rows += 1
+    @rows_run += 1
   }
 }
 
@@ -60,7 +63,12 @@ pub view Board() {
 view Shower(at: Int) {
   live place = center(game.puzzle.nodes[at])
   live is_running = game.puzzle.nodes[at].row < @wet_rows
-  live mood = if @is_running { Mood.singing } else { bather.mood_at(game.puzzle.solution[at]) }
+  live solved = game.puzzle.solution[at]
+  live mood = if @is_running {
+    bather.mood_with_mixer(taps.temperatures[at], @solved)
+  } else {
+    bather.mood_at(@solved)
+  }
 
   <g
     class="shower"
@@ -68,6 +76,6 @@ view Shower(at: Int) {
     aria-label="The bather under {name_of(at)} is {@mood.name}"
     transform="translate({@place.x} {@place.y})"
   >
-    <Bather turn={at + game.address.number} mood={@mood}/>
+    <Bather turn={at + game.address.number} mood={@mood} is_running={@is_running}/>
   </g>
 }
