@@ -1,6 +1,6 @@
 // A button that goes when it's pressed hands the focus to another, so the keyboard can carry on.
 import test_tabs { BrowserTab, css, open_tab }
-import ./player { finish, pencil }
+import ./player { dial, finish, pencil }
 
 with test_tabs
 
@@ -28,5 +28,6 @@ test "each button of a hint leaves the focus on a button, and in the hint while 
 test "each button of the finale leaves the focus on a button" {
   tab = open_tab("/")
   finish(tab, "cottage-1")
+  if each(false, true) { tab.click(dial("A")) }
   check_buttons_of(tab, "[aria-labelledby='finale']")
 }

@@ -6,11 +6,17 @@ import ./rules/water { after_turning }
 // It names its puzzle, so that it's never drawn on the next one.
 data Trial { address: Address, temperatures: List<Int> }
 
+// An inlet that wouldn't turn, and the junction that it would have left between two degrees.
+pub data Refusal { inlet: Int, junction: Int }
+
 var latest: Trial? = none
+pub var refusal: Refusal? = none
 
 live trial = if game.is_finished and @latest?.address == game.address { @latest } else { none }
 pub live has_been_tried = @trial is not none
 pub live temperatures = @trial?.temperatures else game.puzzle.solution
+pub live is_any_turned = @temperatures != game.puzzle.solution
+pub live can_any_turn = water.can_any_turn(game.puzzle.nodes, @temperatures)
 
 // What the dials and the pipes show.
 pub live grid: List<Int?> = @trial?.temperatures.map(it => some(it)) else game.grid
@@ -19,13 +25,22 @@ pub fn turn(at: Int) {
   game.select(at)
   if not game.puzzle.nodes[at].is_inlet() { return }
 
-  if after_turning(game.puzzle.nodes, @temperatures, at) is :whole(after) {
-    @latest = Trial { address: game.address, temperatures: after }
+  match after_turning(game.puzzle.nodes, @temperatures, at) {
+    :whole(after) => show(after)
+    :fraction(junction) => @refusal = Refusal { inlet: at, junction }
   }
+}
+
+pub fn put_back() { show(game.puzzle.solution) }
+
+fn show(after: [Int]) {
+  @latest = Trial { address: game.address, temperatures: after }
+  @refusal = none
 }
 
 task forget_when_left {
   restart on game.address, game.is_finished
 
   @latest = none
+  @refusal = none
 }

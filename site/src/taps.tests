@@ -8,6 +8,10 @@ with test_tabs
 const solved = "10 70 10 70 30 50 40 20 60 25 55"
 const all_singing = "just right, just right, just right, just right"
 
+const invitation = "Try turning an inlet, and see who feels it downstairs."
+
+fn finale() -> Text { css("[aria-labelledby='finale']") }
+
 fn open_finished(slug: Str) -> BrowserTab {
   tab = open_tab("/?puzzle={slug}")
   finish(tab, slug)
@@ -147,11 +151,69 @@ test "a tower's side inlets turn, and playing it again brings back its thermomet
   expect dials(tab) == "{"? ".repeat(19)}22 ? ? 65"
 }
 
+fn reason(tab: BrowserTab) -> Text { tab.texts(css(".news [role='alert']")).join("") }
+
 // Turning B of Tower No. 3 would make R (2×30 + 35) ÷ 3.
+const b_is_refused = "B won't turn, since R wouldn't be a whole number of degrees."
+
 test "an inlet won't turn if a junction wouldn't be a whole number" {
   tab = open_finished("tower-3")
   tab.click(dial("K"))
   before = dials(tab)
   tab.click(dial("B"))
-  expect dials(tab) == before
+  expect dials(tab) == before and reason(tab) == b_is_refused
+  tab.click(dial("P"))
+  expect figure(tab, "P") == "10°" and reason(tab) == ""
+}
+
+test "a refusal's reason goes when the taps go back" {
+  tab = open_finished("tower-3")
+  tab.click(dial("K"))
+  tab.click(dial("B"))
+  expect reason(tab) == b_is_refused
+  match each("button", "undo", "visit") {
+    "button" => tab.click("Put the taps back")
+    "undo" => for keys in ["ctrl+z", "ctrl+shift+z"] { tab.press(keys) }
+    else => for button in ["Next number", "Previous number"] { tab.click(button) }
+  }
+
+  expect tab.is_visible(invitation) and reason(tab) == ""
+}
+
+test "where no inlet will turn, the finale says so and invites nothing" {
+  tab = open_finished("guesthouse-106")
+  expect tab.has_text(finale(), "No inlet here will turn") and not tab.is_visible(invitation)
+  before = dials(tab)
+  for letter in "A B C D E".words() {
+    tab.click(dial(letter))
+    expect dials(tab) == before and reason(tab).starts_with("{letter} won't turn")
+  }
+}
+
+test "the finale invites a turn, and while there is one it offers to put the taps back" {
+  tab = open_finished("cottage-1")
+  expect tab.is_visible(invitation) and not tab.is_visible("Put the taps back")
+  for letter in ["B", "D"] {
+    tab.click(dial(letter))
+    expect tab.is_visible("The water's on!") and not tab.has_text(finale(), "singing")
+  }
+
+  tab.click("Put the taps back")
+  expect dials(tab) == solved and tubs(tab) == all_singing
+  expect tab.has_text(finale(), "everyone is singing") and tab.is_focused("Next puzzle")
+  expect not tab.is_visible("Put the taps back")
+}
+
+// "Play this one again" doesn't ask, so it mustn't slide under the second click.
+test "a double click on Put the taps back presses nothing else" {
+  set_time_limit(120s)
+  tab = open_finished("tower-3")
+  for width in [1280, 820, 600, 360] {
+    tab.resize(width, 1200)
+    for letter in ["K", "B"] { tab.click(dial(letter)) }
+
+    was = tab.bounding_box("Put the taps back")
+    tab.click("Put the taps back")
+    expect tab.bounding_boxes(css(".news button")).all(it => it.y >= was.y + was.height)
+  }
 }

@@ -24,6 +24,12 @@ pub fn after_turning(nodes: [Node], before: [Int], inlet: Int) -> Flow {
   :whole(water)
 }
 
+pub fn can_any_turn(nodes: [Node], water: [Int]) -> Bool {
+  any at, node in nodes {
+    node.is_inlet() and after_turning(nodes, water, at) is :whole(_)
+  }
+}
+
 fn opposite(temperature: Int) -> Int {
   if temperature == cold { hot } else { cold }
 }

@@ -22,6 +22,8 @@ pub fn check_every_turn(puzzle: Puzzle) {
   expect settings.has(puzzle.solution)
   for hot_inlets, setting in settings {
     before = setting else continue
+    expect can_any_turn(nodes, before)
+      == any place in 0..inlets.size { settings[hot_inlets ^ 2.pow(place)] is not none }
     for place, inlet in inlets {
       turned = hot_inlets ^ 2.pow(place)
       match after_turning(nodes, before, inlet) {

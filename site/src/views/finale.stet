@@ -1,16 +1,38 @@
 import icons { Icon }
 import ../game
+import ../rules/plumbing { name_of }
+import ../taps
 
 pub view Finale() {
   <section class="panel" aria-labelledby="finale" tabindex="-1" autofocus={game.has_just_finished}>
     <h2 id="finale">"The water's on!"</h2>
-    <p>
-      "Every junction adds up. Now that you know what reaches each shower, you've fitted it with "
-      "the right mixer, and everyone is singing."
-    </p>
+    if taps.refusal is some(refusal) {
+      <p class="danger" role="alert">
+        "{name_of(refusal.inlet)} won't turn, since {name_of(refusal.junction)} wouldn't be a "
+        "whole number of degrees."
+      </p>
+    } else if taps.is_any_turned {
+      <p>"Each mixer is still set for the water that you worked out."</p>
+    }
+    if taps.is_any_turned {
+      // This stays high up, so that a double click lands on text and not on another button.
+      <div class="row"><button on.click={put_back()}>"Put the taps back"</button></div>
+    } else {
+      <p>
+        "Every junction adds up. Now that you know what reaches each shower, you've fitted it with "
+        "the right mixer, and everyone is singing."
+      </p>
+      <p>
+        if taps.can_any_turn {
+          "Try turning an inlet, and see who feels it downstairs."
+        } else {
+          "No inlet here will turn, since each would leave a junction between two whole degrees."
+        }
+      </p>
+    }
     <p class="muted">"You've plumbed {game.solved_count.with_noun("building", "buildings")}."</p>
     <div class="row">
-      <button class="primary" on.click={next_puzzle()}>
+      <button id="next-puzzle" class="primary" on.click={next_puzzle()}>
         "Next puzzle"<Icon name={icons.arrow_right}/>
       </button>
       <button class="ghost" on.click={play_again()}>"Play this one again"</button>
@@ -18,7 +40,12 @@ pub view Finale() {
   </section>
 }
 
-// Both buttons go with the finale, so they hand the focus to the board.
+fn put_back() {
+  taps.put_back()
+  Window.focus("next-puzzle")
+}
+
+// These two buttons go with the finale, so they hand the focus to the board.
 fn next_puzzle() {
   game.visit(game.address.next_door())
   game.focus_dial()
