@@ -5,6 +5,7 @@ import widgets/tooltips
 import ./coach
 import ./game
 import ./keys
+import ./taps
 import ./views/advice { Advice }
 import ./views/board { Board }
 import ./views/finale { Finale }
@@ -29,6 +30,7 @@ view Page() {
             if coach.advice is some(advice) { <Advice advice={advice}/> }
             if game.is_finished { <Finale/> }
           </div>
+          <p id="water-news" class="sr-only" role="status">{taps.news}</p>
           <Primer/>
         </aside>
       </tabs.Panel>

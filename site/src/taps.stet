@@ -1,10 +1,11 @@
 // The inlets that the player has turned since the water came on. None of this is saved.
 import ./game
 import ./rules/building { Address }
+import ./rules/plumbing { name_of }
 import ./rules/water { after_turning }
 
 // It names its puzzle, so that it's never drawn on the next one.
-data Trial { address: Address, temperatures: List<Int> }
+data Trial { address: Address, temperatures: List<Int>, changed: List<Int> }
 
 // An inlet that wouldn't turn, and the junction that it would have left between two degrees.
 pub data Refusal { inlet: Int, junction: Int }
@@ -21,6 +22,10 @@ pub live can_any_turn = water.can_any_turn(game.puzzle.nodes, @temperatures)
 // What the dials and the pipes show.
 pub live grid: List<Int?> = @trial?.temperatures.map(it => some(it)) else game.grid
 
+// What a screen reader is told of the last turn.
+pub live news =
+  (@trial?.changed else []).map(at => "{name_of(at)} is now {@temperatures[at]}°.").join(" ")
+
 pub fn turn(at: Int) {
   game.select(at)
   if not game.puzzle.nodes[at].is_inlet() { return }
@@ -34,7 +39,8 @@ pub fn turn(at: Int) {
 pub fn put_back() { show(game.puzzle.solution) }
 
 fn show(after: [Int]) {
-  @latest = Trial { address: game.address, temperatures: after }
+  changed = List.filled_by(after.size, at => at).filter(at => after[at] != @temperatures[at])
+  @latest = Trial { address: game.address, temperatures: after, changed }
   @refusal = none
 }
 

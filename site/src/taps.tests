@@ -1,5 +1,5 @@
 // Trying the taps of a finished building. player.tests has the pipes of Cottage No. 1.
-import test_tabs { BrowserTab, css, open_tab, wait }
+import test_tabs { BrowserTab, css, open_blank_tab, open_tab, wait }
 import ./player { dial, figure, finish, nearly_finish, pencil, place_of, puzzle_named }
 import ./views/layout
 
@@ -53,6 +53,66 @@ test "a turn reaches the bathers at once, while the water is still on its way do
   expect tubs(tab) == "too hot, just right, just right, just right"
   tab.click(dial("A"))
   expect tubs(tab) == all_singing and tab.count(css(".current")) == 14
+}
+
+test "the keyboard reaches an inlet, where Space alone turns it" {
+  tab = open_finished("cottage-1")
+  saved = tab.stored(:local, "shower-pipes")
+  tab.press("shift+tab")
+  expect tab.is_focused(dial("K")) and tab.count(css(".dial[tabindex='0']")) == 1
+  for (key, letter) in [("up", "G"), ("left", "F"), ("up", "B")] {
+    tab.press(key)
+    expect tab.is_focused(dial(letter))
+  }
+
+  for key in ["enter", "c", "1", "0", "backspace", "h"] {
+    tab.press(key)
+    expect dials(tab) == solved and tab.stored(:local, "shower-pipes") == saved
+  }
+
+  tab.press("space")
+  for key in ["enter", "h", "7", "0", "backspace"] { tab.press(key) }
+
+  expect dials(tab) == "10 10 10 70 10 10 40 10 10 25 55"
+  expect tubs(tab) == "too cold, too cold, just right, just right"
+  tab.press("tab")
+  expect tab.is_focused("Put the taps back")
+  tab.press("enter")
+  expect dials(tab) == solved and tubs(tab) == all_singing and tab.is_focused("Next puzzle")
+}
+
+test "Tab reaches a board that was already finished when it opened" {
+  tab = open_finished("cottage-1")
+  tab.reload()
+  tab.press_in("Tricks of the trade, and keys", "shift+tab")
+  for _ in 0..2 { tab.press("shift+tab") }
+
+  expect tab.is_focused(dial("H"))
+}
+
+test "a screen reader hears each temperature that changes" {
+  tab = open_finished("cottage-1")
+  heard = css("#water-news[role='status']")
+  expect tab.count(heard) == 1 and tab.texts(heard).join("") == ""
+  tab.click(dial("A"))
+  expect tab.texts(heard) == ["A is now 70°. E is now 70°. H is now 70°."]
+  tab.click(dial("D"))
+  expect tab.texts(heard) == ["D is now 10°. G is now 10°. K is now 10°. L is now 10°."]
+  tab.click(dial("D"))
+  tab.click("Put the taps back")
+  expect tab.texts(heard) == ["A is now 10°. E is now 30°. H is now 20°."]
+  tab.click("Next puzzle")
+  expect tab.texts(heard).join("") == ""
+}
+
+test "one tap of a finger turns an inlet" {
+  set_time_limit(120s)
+  tab = open_blank_tab()
+  tab.add_touch_screen()
+  tab.visit("/")
+  finish(tab, "cottage-1")
+  tab.tap(dial("A"))
+  expect figures(tab, "A E H") == "70° 70° 70°"
 }
 
 test "a click on a junction or a thermometer turns nothing" {

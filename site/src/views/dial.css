@@ -68,7 +68,10 @@
 
 .dial:hover { scale: 1.05 }
 .dial:focus-visible { outline: 1px dotted var(--foreground) }
-.dial[aria-current] { outline: 0.2em solid light-dark(#0f766e, #5eead4); outline-offset: 0.18em }
+.dial[aria-current], .finished:focus-visible {
+  outline: 0.2em solid light-dark(#0f766e, #5eead4);
+  outline-offset: 0.18em;
+}
 
 .leaking { border-color: #e0301e; border-style: dashed }
 .drip {

@@ -23,12 +23,13 @@ pub view Dial(at: Int) {
     class.metered={@is_metered}
     class.filled={@shown is not none}
     class.leaking={@is_leaking}
+    class.finished={game.is_finished}
     style.--x={@place.x}
     style.--y={@place.y}
     style.--hue={@shown.map(layout.hue)}
     aria-label="{title_of(at)}, {@reading}{if @is_leaking { ", leaking" } else { "" }}"
     aria-current={if @is_selected { "true" }}
-    tabindex={if @is_selected { 0 } else { -1 }}
+    tabindex={if game.selected == at { 0 } else { -1 }}
     on.click={if game.is_finished { taps.turn(at) } else { game.press(at) }}
     // People end a number with Enter, so that mustn't turn an inlet as a press does.
     on.keydown.enter.prevent={game.pick(at)}
