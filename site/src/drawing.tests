@@ -106,6 +106,16 @@ test "on a desktop, each letter is clear of every collar, and far from an uprigh
   }
 }
 
+test "on a phone, no letter covers a collar" with test_tabs {
+  set_time_limit(120s)
+  tab = open_tab("/?puzzle={each("hotel-1", "tower-3")}")
+  tab.resize(360, 700)
+  letters = tab.bounding_boxes(css(".dial .letter"))
+  for collar in tab.bounding_boxes(css(".board .collar circle")) {
+    expect letters.all(letter => clearance(letter, collar) >= 1.0)
+  }
+}
+
 // Feels for the edge of an upright pipe with the pointer, since a bounding box leaves out strokes.
 fn half_thickness(tab: BrowserTab, x: Int, y: Int) -> Int {
   var offset = 0

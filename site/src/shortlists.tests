@@ -1,5 +1,5 @@
 // How the page shows what it makes of a note.
-import test_tabs { BrowserTab, css, open_tab }
+import test_tabs { BoundingBox, BrowserTab, css, open_tab }
 import ./player { dial, pencil, tag, write_note }
 
 with test_tabs
@@ -57,6 +57,32 @@ test "a note has up to 200 characters, and a long jotting is cut to fit its dial
       (face, text) = (tab.bounding_box(dial("G")), tab.bounding_box(css(".note")))
       expect face.x <= text.x and text.x + text.width <= face.x + face.width
       expect face.y <= text.y and text.y + text.height <= face.y + face.height
+    }
+  }
+}
+
+test "on a phone, no letter touches a note's digits" {
+  set_time_limit(120s)
+  tab = open_tab("/?puzzle=tower-3")
+  tab.resize(360, 700)
+  for (letter, note) in [
+    ("G", "10 30 50"),
+    ("H", "10 40 70"),
+    ("M", "10-70/3"),
+    ("L", "20 30 40 60"),
+    ("R", "2222 22222"),
+  ] {
+    write_note(tab, letter, note)
+  }
+
+  for width in [360, 320, 512] {
+    tab.resize(width, 700)
+    (letters, notes) = (tab.bounding_boxes(css(".letter")), tab.bounding_boxes(css(".note")))
+    expect notes.size == 5 and letters.size == 23
+    for note in notes {
+      // A letter has a pale ring, a pixel wide, that's outside its box.
+      padded = BoundingBox { ..note, y: note.y - 1.0, height: note.height + 2.0 }
+      expect not letters.any(letter => letter.overlaps(padded))
     }
   }
 }

@@ -108,6 +108,10 @@
 .dial:has(.finding) { background: #ffe169 }
 
 @media (max-width: 512px) {
-  .letter { top: 20%; left: -0.95em; width: 1.35em; height: 1.35em }
+  /* A note fills its dial from side to side, so the letter stays above it. */
+  .letter { top: -0.35em; left: calc(50% - 0.675em); width: 1.35em; height: 1.35em }
+
+  /* An inlet has no note, and a letter on top would hide its supplies. */
+  .inlet .letter { top: 20%; left: -0.95em }
   .gauge { top: 85%; right: -0.9em; scale: 0.75 }
 }
