@@ -49,7 +49,7 @@ Temperatures and ranges add to the list. "Even" and "odd" then filter it, and on
 
 Once the water's on, one click, tap or Space on an inlet turns it from cold to hot, or from hot to cold. Several can be turned together. The dials and thermometers below show their new temperatures, the pipes take the new colors, and a screen reader hears each temperature that changed.
 
-- **An inlet won't turn if that would leave a junction between two whole degrees.** Nothing changes, and the finale names the first such junction, until an inlet turns or the taps go back. This goes by how the other inlets stand, so turning one back can be refused too, but retracing your turns never is. See the open question above.
+- **An inlet won't turn if that would leave a junction between two whole degrees.** The water stays as it was. The inlet shows a lock and the finale names the first such junction, until an inlet turns or the taps go back. This goes by how the other inlets stand, so turning one back can be refused too, but retracing your turns never is. See the open question above.
 - Each shower's mixer stays set for its solved temperature. A bather whose water is warmer is scalded ("too hot"), one whose water is colder shivers ("too cold"), and the others sing. If the water is still on its way down, the first turn brings it to the showers at once.
 - Tab reaches the board, and the arrows move about it. A finished board shows no selection, but rings the dial that has the keyboard's focus. Enter, digits, C, H and Backspace change nothing.
 - The finale invites you to try an inlet, or says that none will turn. While any is turned, it doesn't say that everyone is singing, and offers "Put the taps back". That restores the solved temperatures, and leaves the focus on "Next puzzle".

@@ -222,8 +222,9 @@ test "an inlet won't turn if a junction wouldn't be a whole number" {
   before = dials(tab)
   tab.click(dial("B"))
   expect dials(tab) == before and reason(tab) == b_is_refused
+  expect tab.texts(css(".dial:has(.lock) .letter")) == ["B"]
   tab.click(dial("P"))
-  expect figure(tab, "P") == "10°" and reason(tab) == ""
+  expect figure(tab, "P") == "10°" and reason(tab) == "" and tab.count(css(".lock")) == 0
 }
 
 test "a refusal's reason goes when the taps go back" {

@@ -58,6 +58,8 @@ pub view Dial(at: Int) {
       <span class="gauge"><Icon name={icons.thermometer}/></span>
     }
     if @is_leaking { <span class="drip"><Icon name={icons.droplets}/></span> }
+    // The finale has the reason, but may be off the screen.
+    if taps.refusal?.inlet == at { <span class="gauge lock"><Icon name={icons.lock}/></span> }
   </button>
 }
 
