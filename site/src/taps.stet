@@ -27,6 +27,9 @@ pub live news =
   (@trial?.changed else []).map(at => "{name_of(at)} is now {@temperatures[at]}°.").join(" ")
 
 pub fn turn(at: Int) {
+  // Marks, notes and solved puzzles are all in the browser's storage.
+  claim never uses Storage
+
   game.select(at)
   if not game.puzzle.nodes[at].is_inlet() { return }
 
@@ -36,7 +39,11 @@ pub fn turn(at: Int) {
   }
 }
 
-pub fn put_back() { show(game.puzzle.solution) }
+pub fn put_back() {
+  claim never uses Storage
+
+  show(game.puzzle.solution)
+}
 
 fn show(after: [Int]) {
   changed = List.filled_by(after.size, at => at).filter(at => after[at] != @temperatures[at])
