@@ -60,12 +60,6 @@ proof fn ignores_water_below(node: Node, temperature: Int, above: [Int], water: 
   require obeys_law(node, temperature, above)
   require above.size <= water.size and every at, known in above { water[at] == known }
   claim obeys_law(node, temperature, water)
-
-  sum_same(
-    node.feeds,
-    pipe => shares(pipe) * above[pipe.from],
-    pipe => shares(pipe) * water[pipe.from],
-  )
 }
 
 fn whole_average(junction: Node, water: [Int]) -> Int? {
