@@ -79,6 +79,8 @@ These are proved by `stet prove`. The proofs cover calls that return, so they do
 - Once the marks are right, a hint points at the earliest shortlist that leaves out the true temperature whenever there is one, and never at a right one. What it offers from a shortlist of one is true. Only the notes of empty nodes count. That a note's text is read as the rules above say is only tested.
 - No step of a hint finds a temperature that's off that node's shortlist, and a chain has no more steps than it would without the shortlists.
 - "Note these down" changes no mark, no jotting and no inlet's note, and removes no note. Each note that it writes reads back as exactly what one of the steps found, so it has the true temperature, and it has nothing that the shortlist before it left out. That it's given the steps so far, and writes the last that they found of each junction, is only tested.
+- A turn that goes through turns that inlet and no other, and leaves every junction a whole number that's exactly its average. A turn is refused only if no whole numbers would do, and the turn that puts the last inlet back gives the solution. That it's given the water that the board shows, and which junction a refusal names, is only tested.
+- Turning an inlet and putting the taps back never touch the browser's storage, where marks, notes and solved puzzles are. That a press on a finished board does nothing else is only tested.
 - Start over rubs out only after the player has said yes. That it's in the puzzle that the question named, and that nothing else changes meanwhile, is only tested.
 
 The proofs stop at those values, and say nothing of how they're worded or drawn.
@@ -89,6 +91,7 @@ These are only tested, on a sample of each building by `stet test`, and on all 3
 - A puzzle has no thermometer to spare at its building's depth of reasoning, and can't be solved with less depth. A model that shares no code with the solver checks this (`by_hand.tests`).
 - Each sum in a hint is its junction's own, each reason is already known, and each "so" follows from the reasons that are given for it. A reader checks this from the pipes, the grid and the words alone (`reader.tests`). The script follows the hints from an empty grid, so hints for other grids are only sampled.
 - With drawn shortlists and jottings, right and wrong, hints still lead to the solution. They come in the right order, start from exactly the shortlists, and cross out something new at each step. "Note these down" writes all that it should (`note_taker.tests`). The script draws one game's notes for each puzzle.
+- From every setting of the inlets that gives whole numbers, each turn gives a model's water, or names its first fraction (`water.tests`).
 
 These are only tested, on a few puzzles.
 
@@ -96,12 +99,13 @@ These are only tested, on a few puzzles.
 - With no shortlists, the hints for the first 25 puzzles of each building are word for word what they were before hints read notes.
 - A note is read as a model says, on drawn notes (`note.tests`), and the dial, the field and a screen reader's label show that reading (`shortlists.tests`).
 - The page shows the sums, leaks and hints that were worked out, and a finished grid turns the water on.
+- The dials, pipes, bathers, finale and a screen reader's news follow the taps, which go back when they should (`taps.tests`). Drawn clicks and keys change nothing that's saved, leave the water on, and can be retraced to the finished building (`trying_taps.tests`).
 - Undo and Redo retrace each change, until another tab changes the same puzzle. A tab that has missed another's save doesn't write over it (`keeping.tests`).
 - A refused number writes nothing, and has no effect on the next. A model checks drawn keystrokes, and every number from 00 to 99 on each kind of dial (`refusing.tests`).
 - Damage to one puzzle's saved marks costs no other puzzle anything, on drawn saves (`damage.tests`).
 - Start over's question names its puzzle, keeps the keys from the game, and closes when another puzzle opens (`starting_over.tests`).
 - Each button of a hint or the finale leaves the focus on a button (`focus.tests`).
-- Typing, the focus, notes, saving, links, the layout on a phone and in a window of 820 by 600, and the space between letters and collars.
+- Typing, the focus, notes, saving, links, the layout on a phone and in a window of 820 by 600, and the space between letters and collars or notes.
 
 To check it all, run `stet prove --thorough` and `stet test --thorough --scripts`.
 
@@ -109,6 +113,7 @@ To check it all, run `stet prove --thorough` and `stet test --thorough --scripts
 
 - A bather shivers under 40° and is scalded over it. That's a true clue, but the solver and the hints never use it.
 - Solving a puzzle doesn't change its temperatures, so at the end each shower gets a mixer of its own, which is why the bathers cheer up.
+- On a phone, a junction's letter is on top of its dial, and an inlet's is at its left, clear of its supplies.
 - In a window that's wider than it's tall, the panels are beside the board from 768 pixels wide, and otherwise from 896. Under 896, an open hint comes before the keypad.
 - Links and saved marks name a puzzle by its building and number. A change to the generator or the solver can give those a different puzzle, and a test pins the first hundred of each building to warn of that.
 
@@ -122,8 +127,9 @@ To check it all, run `stet prove --thorough` and `stet test --thorough --scripts
 | `rules/building`, `plumber`, `generator` | Seeded puzzles |
 | `rules/shortlist`, `note` | The temperatures that a node could still have, and how a note spells them |
 | `rules/hint`, `explain`, `sums` | Short chains of reasoning, and their words |
+| `rules/water` | What the water does when an inlet is turned |
 | `rules/progress` | What's saved, and what can be salvaged when it's damaged |
-| `game`, `coach`, `keys` | The page's state |
+| `game`, `coach`, `taps`, `keys` | The page's state |
 | `views/` | The drawing and the panels, each with its own style sheet |
 
-The page uses Stet's look, icons, tabs, dialog, tooltips, shortcuts and extra/undo. It leaves out toasts, since a refused number is best explained beside the keypad, and extra/zoomable, since the board fits a phone, and its double-click and arrow keys would clash with the grid's. The digits, the arrows, Backspace and Escape are handled by hand, since they're typing and not commands.
+The page uses Stet's look, icons, tabs, dialog, tooltips, shortcuts and extra/undo. It leaves out toasts, since a refused number is best explained beside the keypad and a refused turn in the finale, and extra/zoomable, since the board fits a phone, and its double-click and arrow keys would clash with the grid's. The digits, the arrows, Backspace and Escape are handled by hand, since they're typing and not commands.

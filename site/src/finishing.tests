@@ -16,7 +16,7 @@ test "the water stays off for a full grid with a mistake, and comes on when that
   expect tab.texts(css(".caption")) == List.filled(4, "just right")
 }
 
-test "a finished grid ignores stray keys and presses, and is still finished after a reload" {
+test "a finished grid keeps its marks through stray keys and presses, and through a reload" {
   tab = open_tab("/")
   nearly_finish(tab)
   pencil(tab, "K", "2533")
