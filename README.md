@@ -68,22 +68,36 @@ The browser keeps each puzzle's marks and notes, the solved puzzles and the last
 
 ## The rules that it keeps
 
-These are proved by `stet prove`. The proofs cover calls that return, so they don't rule out a panic or an endless search.
+These are proved by `stet prove`, with two limits. The proofs don't rule out a panic or an endless search. And they cover what's worked out, but not how the page words, draws or saves it, or which click or key leads to it.
+
+**Puzzles**
 
 - **Every junction's temperature is a whole number that equals the weighted average of its feeds exactly.** A wide pipe counts twice, every inlet is 10° or 70°, and every thermometer tells the truth.
-- **A thermometer is removed only if range and divisibility reasoning can still fill every junction,** and every inlet too. `deduction.stet` defines those two moves apart from the solver. A player who lists each node's temperatures can always cross out another, by looking at one junction, until only the solution is left. A solver that needed trial and error couldn't pass this proof. It doesn't say how many moves a puzzle takes.
-- Neither those moves nor the solver ever rule out a temperature that could be true. So a puzzle has just one solution in whole numbers from 10° to 70°.
-- The grid has each thermometer's reading, and the player's marks elsewhere. It counts as finished if it's that solution, and not otherwise.
-- A junction is judged to leak just when it and all its feeds are filled in, and it isn't their weighted average. So right numbers never leak.
-- A hint points at a wrong mark whenever there is one, and never at a right one. No step of a hint rules out the true temperature, and the number that it offers is the true one. That it ends by settling a number is checked on every call, and that a hint is found is only tested.
-- Once the marks are right, a hint points at the earliest shortlist that leaves out the true temperature whenever there is one, and never at a right one. What it offers from a shortlist of one is true. Only the notes of empty nodes count. That a note's text is read as the rules above say is only tested.
-- No step of a hint finds a temperature that's off that node's shortlist, and a chain has no more steps than it would without the shortlists.
-- "Note these down" changes no mark, no jotting and no inlet's note, and removes no note. Each note that it writes reads back as exactly what one of the steps found, so it has the true temperature, and it has nothing that the shortlist before it left out. That it's given the steps so far, and writes the last that they found of each junction, is only tested.
-- A turn that goes through turns that inlet and no other, and leaves every junction a whole number that's exactly its average. A turn is refused only if no whole numbers would do, and the turn that puts the last inlet back gives the solution. That it's given the water that the board shows, and which junction a refusal names, is only tested.
-- Turning an inlet and putting the taps back never touch the browser's storage, where marks, notes and solved puzzles are. That a press on a finished board does nothing else is only tested.
-- Start over rubs out only after the player has said yes. That it's in the puzzle that the question named, and that nothing else changes meanwhile, is only tested.
+- **A thermometer is removed only if range and divisibility reasoning can still fill every junction,** and every inlet too. So you never have to guess. If you list what each dial could be, some one junction always lets you cross out more, until only the solution is left. `deduction.stet` defines those two kinds of reasoning, apart from the solver.
+- That reasoning never crosses out a true temperature, and a puzzle has just one solution.
 
-The proofs stop at those values, and say nothing of how they're worded or drawn.
+**Your marks**
+
+- The grid has each thermometer's reading, and your marks elsewhere. It's finished when it matches the solution, and only then.
+- A junction leaks just when it and all its feeds are filled in, and it isn't their weighted average. So right numbers never leak.
+
+**Hints**
+
+- If any mark is wrong, a hint points at a wrong one. It never calls a right mark wrong.
+- Once the marks are right, a hint points at the earliest shortlist that leaves out the true temperature, if there is one. It never calls a right shortlist wrong, and ignores a note under a mark. That a note's text is read as the rules above say is only tested.
+- No step of a hint rules out the true temperature, and the number that a hint offers to pencil in is the true one. That the last step settles a number is checked on every call. That there's always a hint to give is only tested.
+- No step brings back a temperature that your shortlist left out, and your shortlists never make a hint longer.
+- "Note these down" changes no mark and no jotting, writes nothing on an inlet, and removes no note. Each note that it writes says exactly what a step found, so it has the true temperature. It never adds a temperature to your shortlist. That it writes all that the steps so far have found, and nothing from later ones, is only tested.
+
+**The taps**
+
+- A turn changes that inlet and no other, and leaves every junction a whole number that's exactly its average. Turning the last inlet back gives the solution.
+- A turn is refused only if some junction wouldn't be a whole number. That the refusal names the right junction is only tested.
+- The code that turns an inlet or puts the taps back never touches your saved marks, notes or solved puzzles. That the dials and the "Put the taps back" button do nothing more is only tested.
+
+**Start over**
+
+- The code that rubs out a puzzle for Start over runs only after you've said yes. It's only tested that the button changes nothing before then, and that it clears the puzzle that the question named.
 
 These are only tested, on a sample of each building by `stet test`, and on all 39,996 puzzles by `slow/every_puzzle.sh`. That takes about twenty minutes, so run it after a change to the generator, the solver or the hints.
 
