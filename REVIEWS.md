@@ -35,3 +35,53 @@ README.md names each of these, so they aren't counted as bugs.
 - Two tabs on one puzzle, full storage, eight damaged or hand-edited saves, and a save of 2,000 puzzles.
 
 No other browser was tried, nor a real screen reader or phone.
+
+## 2027-01-08, of 5aa960d
+
+This second review looked where the first didn't. It found two more bugs, both small, in the built page in Chromium on Linux. The code hasn't changed, so the first review's bug is still there.
+
+### Bug: Enter changes an inlet if Shift is held
+
+On a French keyboard the digits are typed with Shift, so it can easily still be down for the Enter that ends a number. Each case is in Cottage No. 1.
+
+1. In an empty grid, click A once, type `10` and press Shift+Enter.
+   - **Right:** A stays at 10°. README.md says that a click or Space turns an inlet, "and Enter leaves it as it is".
+   - **Seen:** A becomes 70°, which is wrong, and is still 70° after a reload.
+2. In an empty grid, click B once, type `70` and press Shift+Enter.
+   - **Right:** B stays at 70°.
+   - **Seen:** B's mark is rubbed out, on the page and in the save.
+3. Finish the grid, reach A by the arrows and press Shift+Enter.
+   - **Right:** nothing changes. The ticket says that Enter still changes nothing on a finished grid.
+   - **Seen:** A turns, and A, E and H show 70°.
+
+Enter by itself, or with Ctrl, Alt or Meta, changed nothing.
+
+### Bug: the Hint button runs off a touch screen that's 360 pixels wide
+
+Open Cottage No. 1 at 360 by 700, with Chromium emulating a phone's touch screen. Leave the thermometer H selected, as it is on the first screen.
+
+- **Right:** the page fits the screen, and Hint is inside its panel. That's the ticket's size of phone.
+- **Seen:** Hint sticks out of its panel, the screen's edge cuts off its end, and the page is 368 pixels wide. At 320 pixels, more than half of the button is off the screen.
+
+It fits once a junction is selected, or with a mouse in place of touch. The headings here were in DejaVu Serif, so a real phone's widths may differ.
+
+### More of the first review's bug
+
+Ctrl+Z changes a note from the Puzzle No. field too. In Cottage No. 1, type `10 30` in E's note, click the puzzle's number and press Ctrl+Z. The focus jumps to the Note field, and `10 3` is saved, which hints no longer read.
+
+### For the owner to decide
+
+- **A hint can open wholly off the screen, on a large phone held sideways.** On a touch screen of 915 by 412, open Guesthouse No. 1 and tap Hint. F is selected, but the hint starts 441 pixels down and the page doesn't scroll, so no words appear. README.md only puts a hint first under 896 pixels wide.
+- **Two tabs that save in the same instant lose a change,** even on different puzzles, as README.md warns. A script that marked both at once lost a mark 8 times in 8, and none when they were 20 ms apart. A player is unlikely to meet it.
+
+### What was tried, and held
+
+- No. 2 to No. 9,999 of each building opened in the browser and gave a first hint. On a busy machine, the slowest took 1.1 seconds to open, and the slowest hint 0.14.
+- A reader of its own checked the words of 4,162 hint steps, in 102 puzzles with random right marks and shortlists that have gaps. Each sum was true, each reason was already known, each "so" followed, and each conclusion was exactly what was left.
+- 12,120 random clicks, keys, notes, hints and Start overs, in 101 games. Undo and Redo, from outside the text fields, matched a model. The Note field showed the saved note, and a reload gave the same dials.
+- Double taps and clicks on "Pencil in" in mid-game, in four sizes of window, and held keys on the puzzle's number and the buildings.
+- Caps Lock, notes from an input method, an emoji at a note's limit, and huge steps in a range.
+- Blocked storage, the site in a subfolder, coming Back to a page after another tab's change, and another tab finishing the puzzle under an open hint.
+- Screenshots in dark mode, in forced colors and on a phone held sideways.
+
+No other browser was tried, nor a real phone, French keyboard or screen reader, nor killing the browser.
