@@ -21,6 +21,7 @@ In the first 300 puzzles of each building, that refuses 5% of first turns in a C
 - The panel lists each sum that the selected dial is part of. A junction leaks when its numbers don't add up.
 - **Hint** first says where to look. Ask for more, and it explains the range or the divisibility a step at a time. If one of your marks or shortlists is wrong, it points at that instead.
 - When "Previous step" goes, at a hint's first step, the focus moves to "Next step". After "Next puzzle" or "Play this one again", it's on the selected dial.
+- **Undo and Redo** only ever give marks and notes that this puzzle had before. In the Note field, Ctrl+Z and Ctrl+Shift+Z do just what the buttons do, and if that takes the field away, the selected dial gets the focus. The browser's own Undo and Redo, as by Ctrl+Y or its menu, do nothing, except to the number in the Puzzle No. field while that has the focus.
 - **Start over** asks first, and names the open puzzle. "Keep them" has the focus, and Escape means the same. It changes nothing, and leaves an open hint at its step. "Rub them out" clears that puzzle's marks and notes as one step of Undo, and leaves the focus on the selected dial. While the question is open the game's keys do nothing, and if another puzzle opens, it closes unanswered.
 - "Play this one again" doesn't ask, since the puzzle stays counted as solved.
 - There are four buildings, with 9,999 numbered puzzles in each. The hardest reasoning in a Cottage looks one junction deep, in a Guesthouse two, in a Hotel three and in a Tower four. A Cottage has few possible layouts, so Cottages may repeat: 5,881 of them differ.
@@ -115,6 +116,7 @@ These are only tested, on a few puzzles.
 - The page shows the sums, leaks and hints that were worked out, and a finished grid turns the water on.
 - The dials, pipes, bathers, finale and a screen reader's news follow the taps, which go back when they should (`taps.tests`). Drawn clicks and keys change nothing that's saved, leave the water on, and can be retraced to the finished building (`trying_taps.tests`).
 - Undo and Redo retrace each change, until another tab changes the same puzzle. A tab that has missed another's save doesn't write over it (`keeping.tests`).
+- From a dial, a button or either field, an Undo or Redo key takes one step through the puzzle's sheets or none, in drawn games in Chromium (`undoing.tests`). No test can reach the browser's menu.
 - A refused number writes nothing, and has no effect on the next. A model checks drawn keystrokes, and every number from 00 to 99 on each kind of dial (`refusing.tests`).
 - Damage to one puzzle's saved marks costs no other puzzle anything, on drawn saves (`damage.tests`).
 - Start over's question names its puzzle, keeps the keys from the game, and closes when another puzzle opens (`starting_over.tests`).

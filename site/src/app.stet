@@ -19,7 +19,11 @@ const config = site.Config { base: "./" }
 claim before game.rub_out() { dialog.confirm returned true }
 
 view Page() {
-  <div class="page" on.keydown={keys.press(event)}>
+  <div
+    class="page"
+    on.keydown={keys.press(event)}
+    on.beforeinput={if keys.is_stray_undo(event.handle) { event.prevent_default() }}
+  >
     <Masthead/>
     <main>
       <tabs.Panel id="buildings" class="table">

@@ -1,3 +1,4 @@
+import browser
 import widgets/shortcuts { Command }
 import ./coach
 import ./game
@@ -35,6 +36,22 @@ pub fn press(event: KeyEvent) {
   }
 
   event.prevent_default()
+}
+
+// A text field keeps its keys from the game, but the Note field shares the game's Undo and Redo.
+pub fn press_in_note(event: KeyEvent) {
+  shared = commands.filter(it => it.id is :undo | :redo)
+  obey(@listener.press(KeyEvent { ..event, in_text_field: false }, shared) else return)
+  if not game.can_jot { game.focus_dial() }
+}
+
+// The browser has an Undo of its own, which edits the field that was last typed in, wherever the
+// focus is now. It takes all the notes for one text, so it's only left the number that's being
+// typed.
+pub fn is_stray_undo(handle: EventHandle) -> Bool {
+  event = browser.event_of(handle)?.as<InputEvent>() else return false
+  event.input_type is "historyUndo" | "historyRedo"
+    and event.target_element?.matches("#puzzle-number:focus") != true
 }
 
 fn obey(order: Order) {

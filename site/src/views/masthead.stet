@@ -53,6 +53,7 @@ view HouseNumber() {
       <label>
         <span class="wide-only">"No."</span>
         <input
+          id="puzzle-number"
           type="number"
           aria-label="Puzzle No."
           enterkeyhint="go"

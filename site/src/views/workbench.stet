@@ -1,5 +1,6 @@
 import icons { Icon }
 import ../game
+import ../keys
 import ../rules/explain
 import ../rules/plumbing { name_of }
 import ../rules/sums
@@ -37,7 +38,8 @@ view NoteField() {
       placeholder="10 40 70, 25-40, even…"
       value={game.work.notes.get(game.selected) else ""}
       on.focus={game.stop_typing()}
-      on.input={game.jot(value)}
+      on.input={if not keys.is_stray_undo(event.handle) { game.jot(value) }}
+      on.keydown={keys.press_in_note(event)}
       on.keydown.enter.prevent={game.focus_dial()}
       on.keydown.escape={game.focus_dial()}
     />
