@@ -1,6 +1,7 @@
 // Enter ends a number or a note. On a French keyboard, Shift is often still down from the digits.
 import test_tabs { BrowserTab, css, open_tab, wait }
-import ./player { dial, figure, pencil, pick, tag }
+import ./player { dial, figure, finish, pencil, pick, saved_progress, tag }
+import ./rules/progress { Progress }
 
 with test_tabs
 
@@ -28,4 +29,46 @@ test "Shift+Enter leaves an inlet's number, ends a note, and turns no tap" {
   expect tab.texts(css(".caption")) == List<Text>.filled(4, "just right")
   tab.press("space")
   expect figure(tab, "A") == "70°"
+}
+
+// Enter, with each set of the four modifiers.
+fn every_enter() -> List<Text> {
+  var keys: List<Text> = ["enter"]
+  for held in ["shift", "meta", "alt", "ctrl"] { keys += keys.map(key => "{held}+{key}") }
+
+  keys
+}
+
+test "Enter on any dial, whatever is held with it, changes no mark and turns no tap" {
+  set_time_limit(120s)
+  tab = open_tab("/")
+  if each(false, true) {
+    finish(tab, "cottage-1")
+    tab.click(dial("D"))
+  } else {
+    for mark in "A10 B70 E30".words() { pencil(tab, mark[..1], mark[1..]) }
+  }
+
+  before = (tab.texts(css(".dial")), saved_progress(tab))
+  for at in 0..tab.count(css(".dial")) {
+    for key in every_enter() {
+      tab.press_in(css("#dial-{at}"), key)
+      expect (tab.texts(css(".dial")), saved_progress(tab)) == before
+    }
+  }
+}
+
+// What the page shows, focuses and saves after a 2 and then this key.
+fn outcome(place: Str, key: Str) -> (Text, Text?, Progress) {
+  tab = open_tab("/", browser: key)
+  pencil(tab, "E", "3")
+  tab.press_in(place, "2")
+  tab.press(key)
+  (tab.screen(), tab.attribute(css(":focus"), "id"), saved_progress(tab))
+}
+
+test "on a dial and in each field, Shift makes no difference to Enter or Escape" {
+  set_time_limit(120s)
+  (place, key) = (each(dial("A"), dial("E"), "Note", "Puzzle No."), each("enter", "escape"))
+  expect outcome(place, "shift+{key}") == outcome(place, key)
 }
