@@ -16,6 +16,7 @@ In the first 300 puzzles of each building, that refuses 5% of first turns in a C
 ## How to play
 
 - Pick a dial and type two digits, or use the keypad. An inlet has Cold and Hot buttons. An empty junction can hold a note. A click or Space on a selected inlet turns it, and Enter leaves it as it is.
+- **Enter on a dial never changes a mark or turns a tap,** whatever is held with it. There and in the Note field, Shift makes no difference to Enter or Escape, since a French keyboard needs it for digits.
 - Digits always go in pairs. A first digit that can't begin a temperature for that dial shows as any other does ("8_"), and the reason appears at once. The second digit ends the number, which is refused whole and writes nothing. The reason stays until you type again or move on, and Enter on the same dial is neither. A thermometer never shows what's typed.
 - The page can't tell a stray digit from half a number, so a stray digit pairs with the next unless you take it back. Backspace, Erase, Escape, Enter and picking a dial each drop a half number.
 - The panel lists each sum that the selected dial is part of. A junction leaks when its numbers don't add up.
@@ -117,6 +118,7 @@ These are only tested, on a few puzzles.
 - The dials, pipes, bathers, finale and a screen reader's news follow the taps, which go back when they should (`taps.tests`). Drawn clicks and keys change nothing that's saved, leave the water on, and can be retraced to the finished building (`trying_taps.tests`).
 - Undo and Redo retrace each change, until another tab changes the same puzzle. A tab that has missed another's save doesn't write over it (`keeping.tests`).
 - From a dial, a button or either field, an Undo or Redo key takes one step through the puzzle's sheets or none, in drawn games in Chromium (`undoing.tests`). No test can reach the browser's menu.
+- Enter changes no mark and turns no tap, on each dial of a Cottage with each set of modifiers (`entering.tests`).
 - A refused number writes nothing, and has no effect on the next. A model checks drawn keystrokes, and every number from 00 to 99 on each kind of dial (`refusing.tests`).
 - Damage to one puzzle's saved marks costs no other puzzle anything, on drawn saves (`damage.tests`).
 - Start over's question names its puzzle, keeps the keys from the game, and closes when another puzzle opens (`starting_over.tests`).

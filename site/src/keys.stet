@@ -38,8 +38,13 @@ pub fn press(event: KeyEvent) {
   event.prevent_default()
 }
 
-// A text field keeps its keys from the game, but the Note field shares the game's Undo and Redo.
 pub fn press_in_note(event: KeyEvent) {
+  if event.key is "Enter" | "Escape" {
+    event.prevent_default()
+    return game.focus_dial()
+  }
+
+  // A text field keeps its keys from the game, but this one shares the game's Undo and Redo.
   shared = commands.filter(it => it.id is :undo | :redo)
   obey(@listener.press(KeyEvent { ..event, in_text_field: false }, shared) else return)
   if not game.can_jot { game.focus_dial() }

@@ -31,8 +31,13 @@ pub view Dial(at: Int) {
     aria-current={if @is_selected { "true" }}
     tabindex={if game.selected == at { 0 } else { -1 }}
     on.click={if game.is_finished { taps.turn(at) } else { game.press(at) }}
-    // People end a number with Enter, so that mustn't turn an inlet as a press does.
-    on.keydown.enter.prevent={game.pick(at)}
+    // People end a number with Enter, so that mustn't turn an inlet as a press does. Shift may
+    // still be down from the digits, and on.keydown.enter wouldn't hear that.
+    on.keydown={
+      if event.key != "Enter" { return }
+      event.prevent_default()
+      game.pick(at)
+    }
   >
     <span class="letter">{name_of(at)}</span>
     if @is_selected and not @is_metered and game.tens is some(tens) {

@@ -40,8 +40,6 @@ view NoteField() {
       on.focus={game.stop_typing()}
       on.input={if not keys.is_stray_undo(event.handle) { game.jot(value) }}
       on.keydown={keys.press_in_note(event)}
-      on.keydown.enter.prevent={game.focus_dial()}
-      on.keydown.escape={game.focus_dial()}
     />
   </label>
   <p id="note-reading">
