@@ -6,7 +6,7 @@
 //
 // Its thermometers are on H and L.
 import json
-import test_tabs { BrowserTab, css, open_tab }
+import test_tabs { BrowserTab, css, open_blank_tab, open_tab }
 import ./rules/building { parse_address }
 import ./rules/generator { puzzle_at }
 import ./rules/plumbing { name_of }
@@ -15,6 +15,20 @@ import ./rules/puzzle { Puzzle }
 
 pub fn puzzle_named(slug: Str) -> Puzzle {
   puzzle_at(parse_address(slug) else panic("no such puzzle"))
+}
+
+pub fn open_sized(address: Str, width: Int, height: Int, is_touch: Bool = false) -> BrowserTab {
+  tab = open_blank_tab()
+  if is_touch { tab.add_touch_screen() }
+  tab.resize(width, height)
+  tab.visit(address)
+  tab
+}
+
+// Whether all of something is between the window's top and its bottom, to within a pixel.
+pub fn is_on_screen(tab: BrowserTab, target: Str, height: Int) -> Bool {
+  box = tab.bounding_box(target)
+  box.y > -1.0 and box.y + box.height < F64(height) + 1.0
 }
 
 fn dial_id(letter: Str) -> Text {
