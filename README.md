@@ -21,6 +21,7 @@ In the first 300 puzzles of each building, that refuses 5% of first turns in a C
 - The page can't tell a stray digit from half a number, so a stray digit pairs with the next unless you take it back. Backspace, Erase, Escape, Enter and picking a dial each drop a half number.
 - The panel lists each sum that the selected dial is part of. A junction leaks when its numbers don't add up.
 - **Hint** first says where to look. Ask for more, and it explains the range or the divisibility a step at a time. If one of your marks or shortlists is wrong, it points at that instead.
+- **A hint that you've just asked for is on the screen.** When it opens, changes its step or is asked for again, the page scrolls just far enough to show all of it. One that's taller than the window starts at the window's top.
 - When "Previous step" goes, at a hint's first step, the focus moves to "Next step". After "Next puzzle" or "Play this one again", it's on the selected dial.
 - **Undo and Redo** only ever give marks and notes that this puzzle had before. In the Note field, Ctrl+Z and Ctrl+Shift+Z do just what the buttons do, and if that takes the field away, the selected dial gets the focus. The browser's own Undo and Redo, as by Ctrl+Y or its menu, do nothing, except to the number in the Puzzle No. field while that has the focus.
 - **Start over** asks first, and names the open puzzle. "Keep them" has the focus, and Escape means the same. It changes nothing, and leaves an open hint at its step. "Rub them out" clears that puzzle's marks and notes as one step of Undo, and leaves the focus on the selected dial. While the question is open the game's keys do nothing, and if another puzzle opens, it closes unanswered.
@@ -122,6 +123,7 @@ These are only tested, on a few puzzles.
 - A refused number writes nothing, and has no effect on the next. A model checks drawn keystrokes, and every number from 00 to 99 on each kind of dial (`refusing.tests`).
 - Damage to one puzzle's saved marks costs no other puzzle anything, on drawn saves (`damage.tests`).
 - Start over's question names its puzzle, keeps the keys from the game, and closes when another puzzle opens (`starting_over.tests`).
+- Each kind of hint, and each step forward or back, is on the screen with no more scrolling than it needs, in six sizes of window (`seeing_hints.tests`).
 - Each button of a hint or the finale leaves the focus on a button (`focus.tests`).
 - Typing, the focus, notes, saving, links, the layout on a phone and in a window of 820 by 600, and the space between letters and collars or notes.
 

@@ -11,6 +11,9 @@
 aside { display: flex; flex-direction: column }
 aside :global(.panel) { margin-bottom: 0.75rem }
 
+/* The browser would scroll to hold the keypad still, whenever a hint above it changed its height. */
+aside:has(:global(.advice)) { overflow-anchor: none }
+
 @media (width < 56rem) {
   .table { grid-template-columns: minmax(0, 40rem); justify-content: center; gap: 0.75rem }
 

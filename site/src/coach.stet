@@ -36,9 +36,16 @@ pub fn ask() {
     some(:chain(chain)) => game.select(answer_of(chain).at)
     none => panic("an unfinished grid has a hint")
   }
+
+  bring_into_view()
 }
 
-pub fn go_back() { @steps_shown = max(@steps_shown - 1, 0) }
+pub fn go_back() {
+  @steps_shown = max(@steps_shown - 1, 0)
+  bring_into_view()
+}
+
+fn bring_into_view() { Window.scroll_into_view("hint-in-view") }
 
 pub fn follow() {
   match @advice else return {

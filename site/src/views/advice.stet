@@ -1,3 +1,4 @@
+import browser
 import icons { Icon }
 import ../coach
 import ../game
@@ -23,6 +24,7 @@ pub view Advice(advice: Hint) {
     >
       <Icon name={icons.x}/>
     </button>
+    <div id="hint-in-view"></div>
   </section>
 }
 
@@ -36,10 +38,13 @@ fn note_down() {
   Window.focus("hint")
 }
 
-// "Previous step" goes at the first step, so it hands the focus to "Next step".
+// "Previous step" goes at the first step, so it hands the focus to "Next step". Window.focus
+// would scroll to that button, and so away from the top of a tall hint.
 fn go_back() {
   coach.go_back()
-  if not coach.can_go_back { Window.focus("next-step") }
+  if not coach.can_go_back {
+    document.element("button#next-step").focus(prevent_scroll: true)
+  }
 }
 
 view Mistake(at: Int) {
