@@ -124,6 +124,7 @@ These are only tested, on a few puzzles.
 - Damage to one puzzle's saved marks costs no other puzzle anything, on drawn saves (`damage.tests`).
 - Start over's question names its puzzle, keeps the keys from the game, and closes when another puzzle opens (`starting_over.tests`).
 - Each kind of hint, and each step forward or back, is on the screen with no more scrolling than it needs, in six sizes of window (`seeing_hints.tests`).
+- The page and its panels fit eleven widths from 320 pixels, by touch and by mouse, in the fonts of the machine that runs the test (`fitting.tests`).
 - Each button of a hint or the finale leaves the focus on a button (`focus.tests`).
 - Typing, the focus, notes, saving, links, the layout on a phone and in a window of 820 by 600, and the space between letters and collars or notes.
 
@@ -134,6 +135,7 @@ To check it all, run `stet prove --thorough` and `stet test --thorough --scripts
 - A bather shivers under 40° and is scalded over it. That's a true clue, but the solver and the hints never use it.
 - Solving a puzzle doesn't change its temperatures, so at the end each shower gets a mixer of its own, which is why the bathers cheer up.
 - On a phone, a junction's letter is on top of its dial, and an inlet's is at its left, clear of its supplies.
+- From 320 pixels wide, by touch or mouse, the page never scrolls sideways, and each button stays inside its panel. Where Undo, Redo, Start over and Hint won't fit beside the dial's name, they go under it at their full size.
 - In a window that's wider than it's tall, the panels are beside the board from 768 pixels wide, and otherwise from 896. Under 896, an open hint comes before the keypad.
 - Links and saved marks name a puzzle by its building and number. A change to the generator or the solver can give those a different puzzle, and a test pins the first hundred of each building to warn of that.
 

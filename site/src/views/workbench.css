@@ -1,5 +1,6 @@
-header { display: flex; align-items: center; justify-content: space-between }
-h2 { margin: 0 }
+/* A title may run into Undo's blank edge. If it still won't fit, the toolbar goes under it. */
+header { display: flex; flex-wrap: wrap; align-items: center; justify-content: end }
+h2 { flex: 1 1 min-content; margin: 0 -0.375rem 0 0 }
 
 .sums { margin: 0; padding: 0; list-style: none }
 
