@@ -1,6 +1,7 @@
 // A player who gets something else than they came for is told so.
-import test_tabs { BrowserTab, css, open_tab, role }
-import ./player { figure, finish, pencil }
+import test_tabs { BrowserTab, css, open_blank_tab, open_tab, role, wait }
+import ./player { dial, figure, finish, is_on_screen, open_sized, pencil }
+import ./rules/building { Building }
 
 with test_tabs
 
@@ -45,4 +46,110 @@ test "a save that has lost its last character is set aside, and the page says so
   expect notices(tab).is_empty()
   tab.reload()
   expect notices(tab).is_empty()
+}
+
+type Numeral = Int where -1 <= it <= 10_001
+type Capitals = List<Bool> where it.size <= 10
+
+test "any link opens the puzzle that it names, or else says which one it opened" (
+  building: Building,
+  number: Numeral,
+  capitals: Capitals,
+  is_misspelled: Bool,
+) {
+  set_time_limit(120s)
+  var name = ""
+  for at in 0..building.name.size {
+    letter = building.name[at..at + 1]
+    name.add(if capitals.get(at) == true { letter.upper_ascii() } else { letter })
+  }
+
+  tab = open_tab("/?puzzle={name}{if is_misspelled { "s" } else { "" }}-{number}")
+  if 1 <= number <= 9999 and not is_misspelled {
+    expect sign(tab) == "{building.title} No. {number}" and notices(tab).is_empty()
+    expect tab.address() == "/?puzzle={building.name}-{number}"
+  } else {
+    expect sign(tab) == "Cottage No. 1" and notices(tab) == [bad_link("Cottage No. 1")]
+    expect tab.address() == "/?puzzle=cottage-1"
+  }
+}
+
+test "a link whose puzzle is cut short or garbled says so" {
+  tab = open_tab("/?puzzle={each("", "tower", "tower-", "-5", "tower-5.", "%FF")}")
+  expect notices(tab) == [bad_link("Cottage No. 1")]
+}
+
+const sound_save = `{"sheets":{"cottage-1":{"marks":[[4,30]]}}}`
+
+fn open_with(save: Str) -> BrowserTab {
+  tab = open_blank_tab()
+  tab.store(:local, "shower-pipes", save)
+  tab.visit("/")
+  tab
+}
+
+test "a sound save opens without a word" {
+  tab = open_with(sound_save)
+  expect figure(tab, "E") == "30°" and notices(tab).is_empty()
+}
+
+test "a save that's cut short anywhere, or has lost any one character, says so once" {
+  set_time_limit(120s)
+  (at, is_cut) = (each(0..sound_save.size), each(true, false))
+
+  // With a character gone from "cottage-1", it's still a sound save, under another name.
+  if not is_cut and 12 <= at < 21 { return }
+  tab = open_with(sound_save[..at] + if is_cut { "" } else { sound_save[at + 1..] })
+  expect figure(tab, "E") == "?" and notices(tab) == [lost_save]
+  tab.reload()
+  expect notices(tab).is_empty()
+}
+
+// Opens a bad link, with a save of which a part is damaged.
+fn open_both(tab: BrowserTab) {
+  tab.store(:local, "shower-pipes", `{"sheets":{"hotel-4":"soap"},"visits":["tower-3"]}`)
+  tab.visit("/?puzzle=igloo-3")
+  expect notices(tab) == [bad_link("Tower No. 3"), lost_save]
+}
+
+test "each notice stays until it's dismissed, which leaves the focus on the selected dial" {
+  tab = open_tab("/")
+  open_both(tab)
+  tab.click(role(:tab, "Tower"))
+  wait(10m)
+  tab.click(css("#warnings > :first-child button"))
+  expect notices(tab) == [lost_save] and tab.is_focused(dial("V"))
+  tab.click("Dismiss")
+  expect notices(tab).is_empty()
+}
+
+test "the notices go when another puzzle opens, and don't come back" {
+  tab = open_tab("/")
+  open_both(tab)
+  tab.click(each("Next number", role(:tab, "Hotel")))
+  expect notices(tab).is_empty()
+  tab.back()
+  expect sign(tab) == "Tower No. 3" and notices(tab).is_empty()
+}
+
+test "the notices are on the first screen, and cover nothing" {
+  set_time_limit(120s)
+  (width, height) = each((320, 600), (667, 375), (1280, 800))
+  tab = open_sized("/", width, height, is_touch: true)
+  open_both(tab)
+  expect is_on_screen(tab, css("#warnings"), height) and not tab.overflows_horizontally(css("html"))
+  others = tab.bounding_boxes(css("header, main"))
+  expect not others.any(other => other.overlaps(tab.bounding_box(css("#warnings"))))
+}
+
+test "a notice is on the screen after a reload from the foot of the page" {
+  set_time_limit(120s)
+  tab = open_sized("/", 320, 600)
+  tab.focus("Tricks of the trade, and keys")
+  wait(2s)
+  expect not is_on_screen(tab, css("h1"), 600)
+  tab.store(:local, "shower-pipes", "soap", is_heard: false)
+  tab.reload()
+  wait(100ms)
+  expect is_on_screen(tab, css("#warnings"), 600)
 }
