@@ -27,7 +27,9 @@ In the first 300 puzzles of each building, that refuses 5% of first turns in a C
 - **Start over** asks first, and names the open puzzle. "Keep them" has the focus, and Escape means the same. It changes nothing, and leaves an open hint at its step. "Rub them out" clears that puzzle's marks and notes as one step of Undo, and leaves the focus on the selected dial. While the question is open the game's keys do nothing, and if another puzzle opens, it closes unanswered.
 - "Play this one again" doesn't ask, since the puzzle stays counted as solved.
 - There are four buildings, with 9,999 numbered puzzles in each. The hardest reasoning in a Cottage looks one junction deep, in a Guesthouse two, in a Hotel three and in a Tower four. A Cottage has few possible layouts, so Cottages may repeat: 5,881 of them differ.
-- The address, such as `?puzzle=hotel-12`, gives a friend the same puzzle. Your marks are saved in the browser.
+- The address, such as `?puzzle=hotel-12`, gives a friend the same puzzle, and capitals in the puzzle's name don't matter. Your marks are saved in the browser.
+- A link whose `?puzzle` is empty or names no puzzle opens the one that you last visited, and a notice says "That link doesn't name a puzzle, so here's Cottage No. 1.", with that puzzle's name.
+- A notice is above the board, covers nothing, and is an alert to a screen reader. It goes when another puzzle opens, or when you dismiss it, which leaves the focus on the selected dial.
 
 ## Notes and shortlists
 
@@ -66,6 +68,7 @@ The browser keeps each puzzle's marks and notes, the solved puzzles and the last
 - When one puzzle's marks or notes can't be read, only that puzzle opens empty, and all the rest is kept. Damage among the solved puzzles or the visits likewise costs just those entries.
 - If nothing can be made of the save, as when it's no longer JSON, the game starts empty.
 - Either way, a copy of the damaged save is set aside under `shower-pipes.unread`, or `shower-pipes.unread.2` if that's taken.
+- If any of the save can't be read as the page opens, a notice says "Some of your saved games couldn't be read." So it does for a field that the page doesn't know, such as a misspelled `marks`, which is skipped. A changed digit or puzzle name that still makes a sound save goes unnoticed.
 - A tab that was open before the damage loses nothing that it had read. At its next change it takes in what can be read, and fills in the rest from what it remembers.
 - A browser that's killed may lose its last minute, and two tabs that save in the same instant may lose one change.
 
@@ -122,6 +125,7 @@ These are only tested, on a few puzzles.
 - Enter changes no mark and turns no tap, on each dial of a Cottage with each set of modifiers (`entering.tests`).
 - A refused number writes nothing, and has no effect on the next. A model checks drawn keystrokes, and every number from 00 to 99 on each kind of dial (`refusing.tests`).
 - Damage to one puzzle's saved marks costs no other puzzle anything, on drawn saves (`damage.tests`).
+- A drawn link opens its puzzle or says that it didn't, and a small save that's cut anywhere gets its notice (`noticing.tests`). No real screen reader has been tried.
 - Start over's question names its puzzle, keeps the keys from the game, and closes when another puzzle opens (`starting_over.tests`).
 - Each kind of hint, and each step forward or back, is on the screen with no more scrolling than it needs, in six sizes of window (`seeing_hints.tests`).
 - The page and its panels fit eleven widths from 320 pixels, by touch and by mouse, in the fonts of the machine that runs the test (`fitting.tests`).
@@ -154,4 +158,4 @@ To check it all, run `stet prove --thorough` and `stet test --thorough --scripts
 | `game`, `coach`, `taps`, `keys` | The page's state |
 | `views/` | The drawing and the panels, each with its own style sheet |
 
-The page uses Stet's look, icons, tabs, dialog, tooltips, shortcuts and extra/undo. It leaves out toasts, since a refused number is best explained beside the keypad and a refused turn in the finale, and extra/zoomable, since the board fits a phone, and its double-click and arrow keys would clash with the grid's. The digits, the arrows, Backspace and Escape are handled by hand, since they're typing and not commands.
+The page uses Stet's look, icons, tabs, dialog, tooltips, shortcuts and extra/undo. It leaves out toasts, since a refused number is best explained beside the keypad and a refused turn in the finale, and a notice that stays would cover a phone's keypad or hint. It also leaves out extra/zoomable, since the board fits a phone, and its double-click and arrow keys would clash with the grid's. The digits, the arrows, Backspace and Escape are handled by hand, since they're typing and not commands.

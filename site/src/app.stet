@@ -10,6 +10,7 @@ import ./views/advice { Advice }
 import ./views/board { Board }
 import ./views/finale { Finale }
 import ./views/masthead { Masthead }
+import ./views/notices { Notices }
 import ./views/primer { Primer }
 import ./views/workbench { Workbench }
 
@@ -25,6 +26,7 @@ view Page() {
     on.beforeinput={if keys.is_stray_undo(event.handle) { event.prevent_default() }}
   >
     <Masthead/>
+    if not game.notices.is_empty() { <Notices/> }
     <main>
       <tabs.Panel id="buildings" class="table">
         <Board/>

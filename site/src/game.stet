@@ -1,4 +1,5 @@
 // The puzzle that's open, and what the player has done to it.
+import json
 import router
 import storage
 import extra/undo
@@ -16,15 +17,20 @@ pub table Refusal | message: Str {
   out_of_range    | "A temperature is from 10° to 70°."
 }
 
+// Why the page didn't open with what the player came for.
+pub type Notice = bad_link | damaged_save
+
 const save_key = "shower-pipes"
 
 pub var history = undo.History<Sheet>.new()
 var last_saved = Sheet {}
 
 live saved = storage.slot(save_key, Progress {}, on.outside_change: drop_stale_history())
-live linked = parse_address(router.query("puzzle") else "")
+live link = router.query("puzzle")
+live linked = parse_address(@link?.lower_ascii() else "")
 
 pub var address = @linked else (@saved.found else salvaged()).last_visit()
+pub var notices: List<Notice> = if is_save_damaged() { [:damaged_save] } else { [] }
 
 pub live work = @saved.value.sheet_at(@address)
 pub live is_untouched = @work == Sheet {}
@@ -61,13 +67,15 @@ pub fn visit_building(kind: Building) { visit(@saved.value.last_visit_to(kind)) 
 // The address bar always names the open puzzle, so that it can be shared, and Back and Forward
 // work.
 task follow_address_bar {
-  restart on @linked
+  restart on @link
 
   if @linked is some(linked) {
     if linked != @address { open(linked) }
-  } else {
-    router.replace("?puzzle={@address.slug()}")
+  } else if @link is not none {
+    @notices.push(:bad_link)
   }
+
+  if @link != @address.slug() { router.replace("?puzzle={@address.slug()}") }
 }
 
 task remember_visit {
@@ -83,7 +91,13 @@ fn open(to: Address) {
   @address = to
   @history.clear()
   @chosen = none
+  @notices.clear()
   stop_typing()
+}
+
+pub fn dismiss(notice: Notice) {
+  @notices.retain(it => it != notice)
+  focus_dial()
 }
 
 pub fn select(at: Int) {
@@ -228,6 +242,13 @@ fn catch_up() {
     @saved.set(salvaged())
     drop_stale_history()
   }
+}
+
+// This asks more than the slot does, which skips a misspelled name and so loses what's under it.
+fn is_save_damaged() -> Bool {
+  text = Storage.get(:local, save_key) else return false
+  _ = json.decode_saved<Progress>(text) catch _ { return true }
+  false
 }
 
 fn salvaged() -> Progress {
