@@ -7,12 +7,6 @@ It's written in Stet. Stet's pages are experimental, and this one has only been 
     stet run --watch    # serves it at http://127.0.0.1:8080, and needs Node 22.15 or later
     stet release        # writes the site to site/dist
 
-## An open question for the owner
-
-**May a junction show a fraction while the taps are being tried?** The ticket for that lets any inlet turn, but SPEC.md says that every junction's temperature is a whole number and an exact average. The pipes are only laid to make that so for the solution. In Tower No. 3, turning B would put R at 31⅔°. The ticket doesn't mention the rule, so the rule stands, and such a turn is refused with its reason.
-
-In the first 300 puzzles of each building, that refuses 5% of first turns in a Cottage, 32% in a Guesthouse, 26% in a Hotel and 52% in a Tower. In 8 of those 1,200 puzzles, no inlet turns at all. Showing exact fractions would let every inlet turn, if the rule is only meant for the solution.
-
 ## How to play
 
 - Pick a dial and type two digits, or use the keypad. An inlet has Cold and Hot buttons. An empty junction can hold a note. A click or Space on a selected inlet turns it, and Enter leaves it as it is.
@@ -54,7 +48,8 @@ Temperatures and ranges add to the list. "Even" and "odd" then filter it, and on
 
 Once the water's on, one click, tap or Space on an inlet turns it from cold to hot, or from hot to cold. Several can be turned together. The dials and thermometers below show their new temperatures, the pipes take the new colors, and a screen reader hears each temperature that changed.
 
-- **An inlet won't turn if that would leave a junction between two whole degrees.** The water stays as it was. The inlet shows a lock and the finale names the first such junction, until an inlet turns or the taps go back. This goes by how the other inlets stand, so turning one back can be refused too, but retracing your turns never is. See the open question above.
+- **An inlet won't turn if that would leave a junction between two whole degrees.** The water stays as it was. The inlet shows a lock and the finale names the first such junction, until an inlet turns or the taps go back. This goes by how the other inlets stand, so turning one back can be refused too, but retracing your turns never is.
+- So a junction never shows a fraction, and many turns are refused. In Tower No. 3, turning B would put R at 31⅔°. In the first 300 puzzles of each building, 5% of first turns are refused in a Cottage, 32% in a Guesthouse, 26% in a Hotel and 52% in a Tower. In 8 of those 1,200 puzzles, no inlet turns at all.
 - Each shower's mixer stays set for its solved temperature. A bather whose water is warmer is scalded ("too hot"), one whose water is colder shivers ("too cold"), and the others sing. If the water is still on its way down, the first turn brings it to the showers at once.
 - Tab reaches the board, and the arrows move about it. A finished board shows no selection, but rings the dial that has the keyboard's focus. Enter, digits, C, H and Backspace change nothing.
 - The finale invites you to try an inlet, or says that none will turn. While any is turned, it doesn't say that everyone is singing, and offers "Put the taps back". That restores the solved temperatures, and leaves the focus on "Next puzzle".
