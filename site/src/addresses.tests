@@ -1,5 +1,5 @@
 import test_tabs { BrowserTab, css, open_tab, role }
-import ./player { dial, figure, pencil }
+import ./tests/helpers/player { dial, figure, pencil }
 
 with test_tabs
 

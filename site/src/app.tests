@@ -1,5 +1,5 @@
 import test_tabs { BrowserTab, css, open_tab, role }
-import ./player { dial, figure, open_hard_tower }
+import ./tests/helpers/player { dial, figure, open_hard_tower }
 
 with test_tabs
 

@@ -1,5 +1,5 @@
 import test_tabs { BoundingBox, css, open_tab }
-import ./player { dial }
+import ./tests/helpers/player { dial }
 
 with test_tabs
 

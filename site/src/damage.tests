@@ -1,19 +1,13 @@
 // Damage to one puzzle's saved marks costs no other puzzle anything.
 import json
-import test_tabs { BrowserTab, open_blank_tab, open_tab, role, wait }
-import ./player { figure, pencil, saved_progress }
+import test_tabs { open_blank_tab, open_tab, role, wait }
 import ./rules/building { Address }
 import ./rules/progress { Progress }
 import ./rules/sheet { Sheet }
+import ./tests/helpers/player { figure, pencil }
+import ./tests/helpers/saves { open_with, saved_progress, set_aside, store_save }
 
 with test_tabs
-
-fn open_with(text: Str) -> BrowserTab {
-  tab = open_blank_tab()
-  tab.store(:local, "shower-pipes", text)
-  tab.visit("/")
-  tab
-}
 
 test "a damaged Cottage No. 2 costs Cottage No. 1 and the solved buildings nothing" {
   damaged = each(`{"marks":[[4,999]]}`, `"soap"`)
@@ -30,7 +24,7 @@ test "a damaged Cottage No. 2 costs Cottage No. 1 and the solved buildings nothi
   for mark in "A10 B70 C10 D70 G40 J60 K25".words() { pencil(tab, mark[..1], mark[1..]) }
 
   expect tab.is_visible("You've plumbed 3 buildings.")
-  expect tab.stored(:local, "shower-pipes.unread") == text
+  expect set_aside(tab, ".unread") == text
 }
 
 test "the page and each building reopen where the player left off, even in the damaged puzzle" {
@@ -45,7 +39,7 @@ const soapy = `{"sheets":{"cottage-1":{"marks":[[4,30]]},"cottage-2":"soap"}}`
 test "damage to another puzzle leaves two open tabs their marks, and Undo" {
   (one, other) = (open_tab("/"), open_tab("/"))
   pencil(one, "E", "30")
-  one.store(:local, "shower-pipes", soapy, is_heard: each(true, false))
+  store_save(one, soapy, is_heard: each(true, false))
   wait(1s)
   expect figure(one, "E") == "30°" and figure(other, "E") == "30°"
   one.click("Undo")
@@ -57,7 +51,7 @@ test "a tab that was open before the damage keeps the marks that it had read" {
   tab = open_tab("/")
   pencil(tab, "E", "30")
   text = each("soap", `{"sheets":{"cottage-1":{"marks":[[4,999]]}}}`)
-  tab.store(:local, "shower-pipes", text, is_heard: each(true, false))
+  store_save(tab, text, is_heard: each(true, false))
   pencil(tab, "F", "50")
   tab.reload()
   expect figure(tab, "E") == "30°" and figure(tab, "F") == "50°"
@@ -66,22 +60,22 @@ test "a tab that was open before the damage keeps the marks that it had read" {
 test "Undo doesn't erase another tab's mark that's found in a damaged save" {
   tab = open_tab("/")
   pencil(tab, "F", "50")
-  tab.store(:local, "shower-pipes", soapy, is_heard: false)
+  store_save(tab, soapy, is_heard: false)
   tab.click("Undo")
   expect figure(tab, "E") == "30°" and tab.is_disabled("Undo")
 }
 
 test "later damage doesn't replace the copy that was set aside" {
   tab = open_with(soapy)
-  tab.store(:local, "shower-pipes", "soap")
+  store_save(tab, "soap")
   tab.reload()
-  expect tab.stored(:local, "shower-pipes.unread") == soapy
-  expect tab.stored(:local, "shower-pipes.unread.2") == "soap"
+  expect set_aside(tab, ".unread") == soapy
+  expect set_aside(tab, ".unread.2") == "soap"
 }
 
 test "the rest of a damaged save can be played when nothing can be saved" {
   tab = open_blank_tab()
-  tab.store(:local, "shower-pipes", soapy)
+  store_save(tab, soapy)
   tab.set_storage_full(true)
   tab.visit("/")
   pencil(tab, "F", "50")
@@ -91,7 +85,7 @@ test "the rest of a damaged save can be played when nothing can be saved" {
   pencil(tab, "J", "60")
   tab.reload()
   expect ["E", "F", "G", "J"].map(letter => figure(tab, letter)) == ["30°", "50°", "40°", "60°"]
-  expect tab.stored(:local, "shower-pipes.unread") == soapy
+  expect set_aside(tab, ".unread") == soapy
 }
 
 table Damage   | entry: Str {
@@ -135,9 +129,7 @@ test "any damage to any puzzle costs just that puzzle's sheet, however the page 
   expected.record_visit(Address {})
   text = save_with(expected, victim, damage.entry)
   tab = if meeting == :opening { open_with(text) } else { open_tab("/") }
-  if meeting != :opening {
-    tab.store(:local, "shower-pipes", text, is_heard: meeting == :hearing)
-  }
+  if meeting != :opening { store_save(tab, text, is_heard: meeting == :hearing) }
 
   expected.keep(victim, Sheet {})
 
@@ -156,5 +148,5 @@ test "any damage to any puzzle costs just that puzzle's sheet, however the page 
 
   tab.reload()
   expect saved_progress(tab) == expected
-  expect tab.stored(:local, "shower-pipes.unread") == text
+  expect set_aside(tab, ".unread") == text
 }

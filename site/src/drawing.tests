@@ -1,9 +1,9 @@
 // The proofs are about a Puzzle, and a player only has the drawing. These tests read the drawing
 // back in every building, and compare the two.
 import test_tabs { BoundingBox, BrowserTab, css, open_tab, role }
-import ./player { place_of, puzzle_named }
 import ./rules/plumbing { Width, name_of }
 import ./rules/puzzle { Puzzle }
+import ./tests/helpers/player { place_of, puzzle_named }
 
 const slugs: List<Text> = [
   "cottage-2",

@@ -1,7 +1,8 @@
 // Enter ends a number or a note. On a French keyboard, Shift is often still down from the digits.
-import test_tabs { BrowserTab, css, open_tab, wait }
-import ./player { dial, figure, finish, pencil, pick, saved_progress, tag }
+import test_tabs { css, open_tab, wait }
 import ./rules/progress { Progress }
+import ./tests/helpers/player { dial, figure, finish, pencil, pick, tag }
+import ./tests/helpers/saves { saved_progress }
 
 with test_tabs
 

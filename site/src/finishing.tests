@@ -1,5 +1,5 @@
 import test_tabs { css, open_tab, role, wait }
-import ./player { dial, figure, finish, nearly_finish, pencil }
+import ./tests/helpers/player { dial, figure, finish, nearly_finish, pencil }
 
 with test_tabs
 

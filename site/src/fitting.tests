@@ -1,6 +1,6 @@
 // From 320 pixels wide, the page never scrolls sideways, and each button stays inside its panel.
 import test_tabs { BoundingBox, BrowserTab, css }
-import ./player { dial, finish, open_sized, pencil, write_note }
+import ./tests/helpers/player { dial, finish, open_sized, pencil, write_note }
 
 with test_tabs
 

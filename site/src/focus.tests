@@ -1,6 +1,6 @@
 // A button that goes when it's pressed hands the focus to another, so the keyboard can carry on.
 import test_tabs { BrowserTab, css, open_tab }
-import ./player { dial, finish, pencil }
+import ./tests/helpers/player { dial, finish, pencil }
 
 with test_tabs
 

@@ -1,7 +1,7 @@
 import test_tabs { BrowserTab, css, open_tab, role }
-import ./player { dial, figure, pencil, place_of, puzzle_named, take_hint }
 import ./rules/algebra { node_named }
 import ./rules/reader { Reader, Words, read_shorthand }
+import ./tests/helpers/player { dial, figure, pencil, place_of, puzzle_named, take_hint }
 
 with test_tabs
 

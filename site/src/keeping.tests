@@ -1,9 +1,10 @@
 // Nothing that a player has written is lost, whatever they or another tab do next.
 import json
 import test_tabs { BrowserTab, open_tab }
-import ./player { dial, pencil, pick, saved_progress, start_over, take_hint, write_note }
 import ./rules/building { Address }
 import ./rules/sheet { Sheet }
+import ./tests/helpers/player { dial, pencil, pick, start_over, take_hint, write_note }
+import ./tests/helpers/saves { saved_progress, saved_sheet, store_save }
 
 with test_tabs
 
@@ -27,8 +28,6 @@ fn perform(tab: BrowserTab, deed: Deed) {
   }
 }
 
-fn saved_sheet(tab: BrowserTab) -> Sheet { saved_progress(tab).sheet_at(Address {}) }
-
 test "a mark and a note that this tab never heard of outlast any change that it makes" {
   set_time_limit(120s)
   tab = open_tab("/")
@@ -38,7 +37,7 @@ test "a mark and a note that this tab never heard of outlast any change that it 
   var theirs = saved_progress(tab)
   theirs.sheets["cottage-1"].marks[1] = 70
   theirs.sheets["cottage-1"].notes[6] = "10 40 70"
-  tab.store(:local, "shower-pipes", json.encode(theirs), is_heard: false)
+  store_save(tab, json.encode(theirs), is_heard: false)
 
   deed = each(Deed.all)
   perform(tab, deed)
@@ -60,7 +59,7 @@ fn run_errand(tab: BrowserTab, errand: Errand, is_heard: Bool) {
     :solve => _ = theirs.solved.add(hotel.slug())
   }
 
-  tab.store(:local, "shower-pipes", json.encode(theirs), is_heard: is_heard)
+  store_save(tab, json.encode(theirs), is_heard: is_heard)
 }
 
 // Presses a button for as long as it can, and returns each sheet on the way.

@@ -1,5 +1,5 @@
 import test_tabs { css, open_tab }
-import ./player { dial, figure, pencil }
+import ./tests/helpers/player { dial, figure, pencil }
 
 with test_tabs
 

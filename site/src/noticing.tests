@@ -1,7 +1,8 @@
 // A player who gets something else than they came for is told so.
-import test_tabs { BrowserTab, css, open_blank_tab, open_tab, role, wait }
-import ./player { dial, figure, finish, is_on_screen, open_sized, pencil }
+import test_tabs { BrowserTab, css, open_tab, role, wait }
 import ./rules/building { Building }
+import ./tests/helpers/player { dial, figure, finish, is_on_screen, open_sized, pencil }
+import ./tests/helpers/saves { open_with, saved_text, set_aside, store_save }
 
 with test_tabs
 
@@ -13,10 +14,6 @@ fn bad_link(title: Str) -> Text { "That link doesn't name a puzzle, so here's {t
 fn notices(tab: BrowserTab) -> List<Text> { tab.texts(role(:alert)) }
 
 fn sign(tab: BrowserTab) -> Text { tab.texts(css(".sign text"))[0] }
-
-fn save_of(tab: BrowserTab) -> Text {
-  tab.stored(:local, "shower-pipes") else panic("nothing is saved")
-}
 
 test "capitals in a link don't matter, and a link to no puzzle says what opened" {
   tab = open_tab("/?puzzle=Tower-5")
@@ -35,10 +32,10 @@ test "a save that has lost its last character is set aside, and the page says so
   tab = open_tab("/")
   expect notices(tab).is_empty()
   finish(tab, "cottage-1")
-  damaged = save_of(tab)[..save_of(tab).size - 1]
-  tab.store(:local, "shower-pipes", damaged, is_heard: false)
+  damaged = saved_text(tab)[..saved_text(tab).size - 1]
+  store_save(tab, damaged, is_heard: false)
   tab.visit("/")
-  expect tab.count(css(".unknown")) == 9 and tab.stored(:local, "shower-pipes.unread") == damaged
+  expect tab.count(css(".unknown")) == 9 and set_aside(tab, ".unread") == damaged
   expect notices(tab) == [lost_save]
   pencil(tab, "E", "30")
   expect figure(tab, "E") == "30°" and notices(tab) == [lost_save]
@@ -81,13 +78,6 @@ test "a link whose puzzle is cut short or garbled says so" {
 
 const sound_save = `{"sheets":{"cottage-1":{"marks":[[4,30]]}}}`
 
-fn open_with(save: Str) -> BrowserTab {
-  tab = open_blank_tab()
-  tab.store(:local, "shower-pipes", save)
-  tab.visit("/")
-  tab
-}
-
 test "a sound save opens without a word" {
   tab = open_with(sound_save)
   expect figure(tab, "E") == "30°" and notices(tab).is_empty()
@@ -107,7 +97,7 @@ test "a save that's cut short anywhere, or has lost any one character, says so o
 
 // Opens a bad link, with a save of which a part is damaged.
 fn open_both(tab: BrowserTab) {
-  tab.store(:local, "shower-pipes", `{"sheets":{"hotel-4":"soap"},"visits":["tower-3"]}`)
+  store_save(tab, `{"sheets":{"hotel-4":"soap"},"visits":["tower-3"]}`)
   tab.visit("/?puzzle=igloo-3")
   expect notices(tab) == [bad_link("Tower No. 3"), lost_save]
 }
@@ -148,7 +138,7 @@ test "a notice is on the screen after a reload from the foot of the page" {
   tab.focus("Tricks of the trade, and keys")
   wait(2s)
   expect not is_on_screen(tab, css("h1"), 600)
-  tab.store(:local, "shower-pipes", "soap", is_heard: false)
+  store_save(tab, "soap", is_heard: false)
   tab.reload()
   wait(100ms)
   expect is_on_screen(tab, css("#warnings"), 600)

@@ -1,6 +1,7 @@
 // What hints make of the player's notes.
-import test_tabs { BrowserTab, css, open_blank_tab, open_tab }
-import ./player { figure, nearly_finish, open_hard_tower, pick, tag, write_note }
+import test_tabs { BrowserTab, css, open_tab }
+import ./tests/helpers/player { figure, nearly_finish, open_hard_tower, pick, tag, write_note }
+import ./tests/helpers/saves { open_with }
 
 with test_tabs
 
@@ -8,13 +9,9 @@ fn said(tab: BrowserTab) -> List<Text> { tab.texts(css(".advice h2, .advice p"))
 
 test "hints point at a wrong mark, then at each saved note that's wrong, but not one under a mark" {
   set_time_limit(120s)
-  tab = open_blank_tab()
-  tab.store(
-    :local,
-    "shower-pipes",
-    `{"sheets":{"cottage-1":{"marks":[[4,30],[9,35]],"notes":[[6,"10 70"],[4,"50 70"],[5,"odd"]]}}}`,
+  tab = open_with(
+    `{"sheets":{"cottage-1":{"marks":[[4,30],[9,35]],"notes":[[6,"10 70"],[4,"50 70"],[5,"odd"]]}}}`
   )
-  tab.visit("/")
   for fault in [
     "The temperature that you've pencilled in at K can't fit the thermometers.",
     "Your note at F leaves out its true temperature.",

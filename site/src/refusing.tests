@@ -1,6 +1,6 @@
 // A refused number writes nothing, and has no effect on the number that's typed after it.
 import test_tabs { BrowserTab, css, open_tab }
-import ./player { dial, figure, pencil, pick }
+import ./tests/helpers/player { dial, figure, pencil, pick }
 
 with test_tabs
 

@@ -1,5 +1,6 @@
 import test_tabs { open_tab, role, wait }
-import ./player { figure, pencil, start_over }
+import ./tests/helpers/player { figure, pencil, start_over }
+import ./tests/helpers/saves { store_save }
 
 with test_tabs
 
@@ -72,10 +73,9 @@ test "two tabs share their marks, and neither can undo the other's" {
   expect one.address() == "/?puzzle=cottage-1"
 }
 
-// A tab that's frozen, or in the back/forward cache, doesn't hear what other tabs save.
 test "a tab that has missed another's mark doesn't write over it" {
   tab = open_tab("/")
-  tab.store(:local, "shower-pipes", `{"sheets":{"cottage-1":{"marks":[[4,30]]}}}`, is_heard: false)
+  store_save(tab, `{"sheets":{"cottage-1":{"marks":[[4,30]]}}}`, is_heard: false)
   pencil(tab, "F", "50")
   tab.reload()
   expect figure(tab, "E") == "30°" and figure(tab, "F") == "50°"
@@ -85,7 +85,7 @@ test "the game can be played when what's saved is damaged" {
   tab = open_tab("/")
   misshapen = `{"sheets":{"cottage-1":{"marks":{"4":999}}}}`
   too_hot = `{"sheets":{"cottage-1":{"marks":[[4,999]]}}}`
-  tab.store(:local, "shower-pipes", each("soap", misshapen, too_hot))
+  store_save(tab, each("soap", misshapen, too_hot))
   tab.reload()
   expect figure(tab, "E") == "?"
   pencil(tab, "E", "30")

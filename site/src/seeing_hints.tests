@@ -1,6 +1,6 @@
 // A hint that the player has just asked for is on the screen.
 import test_tabs { BrowserTab, css }
-import ./player { is_on_screen, open_hard_tower, open_sized, pencil, write_note }
+import ./tests/helpers/player { is_on_screen, open_hard_tower, open_sized, pencil, write_note }
 
 with test_tabs
 

@@ -1,6 +1,6 @@
 // How the page shows what it makes of a note.
 import test_tabs { BoundingBox, BrowserTab, css, open_tab }
-import ./player { dial, pencil, tag, write_note }
+import ./tests/helpers/player { dial, pencil, tag, write_note }
 
 with test_tabs
 

@@ -1,6 +1,9 @@
 // Trying the taps of a finished building. player.tests has the pipes of Cottage No. 1.
 import test_tabs { BrowserTab, css, open_blank_tab, open_tab, wait }
-import ./player { dial, figure, finish, nearly_finish, pencil, place_of, puzzle_named }
+import ./tests/helpers/player {
+  dial, figure, finish, nearly_finish, pencil, place_of, puzzle_named,
+}
+import ./tests/helpers/saves { saved_text }
 import ./views/layout
 
 with test_tabs
@@ -57,7 +60,7 @@ test "a turn reaches the bathers at once, while the water is still on its way do
 
 test "the keyboard reaches an inlet, where Space alone turns it" {
   tab = open_finished("cottage-1")
-  saved = tab.stored(:local, "shower-pipes")
+  saved = saved_text(tab)
   tab.press("shift+tab")
   expect tab.is_focused(dial("K")) and tab.count(css(".dial[tabindex='0']")) == 1
   for (key, letter) in [("up", "G"), ("left", "F"), ("up", "B")] {
@@ -67,7 +70,7 @@ test "the keyboard reaches an inlet, where Space alone turns it" {
 
   for key in ["enter", "c", "1", "0", "backspace", "h"] {
     tab.press(key)
-    expect dials(tab) == solved and tab.stored(:local, "shower-pipes") == saved
+    expect dials(tab) == solved and saved_text(tab) == saved
   }
 
   tab.press("space")
@@ -137,10 +140,10 @@ test "the pipes and the supplies take the new water" {
 
 test "a turn isn't saved, and the taps go back on a reload or when another puzzle opens" {
   tab = open_finished("cottage-1")
-  saved = tab.stored(:local, "shower-pipes")
+  saved = saved_text(tab)
   tab.click(dial("C"))
   expect dials(tab) == "10 70 70 70 30 70 70 20 70 70 70"
-  expect tab.stored(:local, "shower-pipes") == saved and tab.stored_keys(:local).size == 1
+  expect saved_text(tab) == saved and tab.stored_keys(:local).size == 1
   expect tab.is_visible("You've plumbed 1 building.")
   tab.reload()
   expect dials(tab) == solved

@@ -1,11 +1,12 @@
 // Whatever is done to a finished building's taps, against a model of its water.
 import json
 import test_tabs { BrowserTab, css, open_tab, wait }
-import ./player { puzzle_named }
 import ./rules/generator { run_water }
 import ./rules/progress { Progress }
 import ./rules/puzzle { Puzzle }
 import ./rules/sheet { Sheet }
+import ./tests/helpers/player { puzzle_named }
+import ./tests/helpers/saves { saved_text, store_save }
 
 with test_tabs
 
@@ -24,7 +25,7 @@ fn open_solved(slug: Str, puzzle: Puzzle) -> BrowserTab {
   progress.sheets[slug] = sheet
   _ = progress.solved.add(slug)
   tab = open_tab("/?puzzle={slug}")
-  tab.store(:local, "shower-pipes", json.encode(progress))
+  store_save(tab, json.encode(progress))
   wait(5s)
   tab
 }
@@ -58,7 +59,7 @@ fn check_deeds(slug: Str, deeds: [Deed]) {
   puzzle = puzzle_named(slug)
   inlets = List.filled_by(puzzle.nodes.size, at => at).filter(at => puzzle.nodes[at].is_inlet())
   tab = open_solved(slug, puzzle)
-  (saved, finished) = (tab.stored(:local, "shower-pipes"), picture(tab, puzzle))
+  (saved, finished) = (saved_text(tab), picture(tab, puzzle))
 
   var water = copy puzzle.solution, turns = List<Int>()
   for deed in deeds {
@@ -90,13 +91,13 @@ fn check_deeds(slug: Str, deeds: [Deed]) {
     }
 
     check_water(tab, puzzle, water)
-    expect tab.stored(:local, "shower-pipes") == saved
+    expect saved_text(tab) == saved
   }
 
   // Inlet A turns in all of these puzzles, and two turns of it clear any refusal's reason.
   for at in turns.reversed() + [inlets[0], inlets[0]] { tab.click(css("#dial-{at}")) }
 
-  expect picture(tab, puzzle) == finished and tab.stored(:local, "shower-pipes") == saved
+  expect picture(tab, puzzle) == finished and saved_text(tab) == saved
 }
 
 // Cottage No. 6 is quick to open, and refuses some turns.

@@ -1,9 +1,9 @@
 // Undo and Redo, however they're reached, only give marks and notes that the puzzle had before.
 import random
 import test_tabs { BrowserTab, css, open_tab }
-import ./player { dial, figure, nearly_finish, pencil, pick, saved_progress, tag }
-import ./rules/building { Address }
 import ./rules/sheet { Sheet }
+import ./tests/helpers/player { dial, figure, nearly_finish, pencil, pick, tag }
+import ./tests/helpers/saves { saved_sheet }
 
 with test_tabs
 
@@ -21,8 +21,6 @@ fn type_note(tab: BrowserTab, letter: Str, note: Str) {
     tab.press(if key == ' ' { "space" } else { "{key}" })
   }
 }
-
-fn saved_sheet(tab: BrowserTab) -> Sheet { saved_progress(tab).sheet_at(Address {}) }
 
 // The notes on E and F, which have to be the same on the dials as in the save.
 fn notes(tab: BrowserTab) -> List<Text> {

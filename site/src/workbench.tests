@@ -1,6 +1,6 @@
 import test_tabs { css, open_tab }
-import ./player { dial, pencil, puzzle_named }
 import ./rules/plumbing { name_of }
+import ./tests/helpers/player { dial, pencil, puzzle_named }
 
 with test_tabs
 

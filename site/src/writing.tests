@@ -1,5 +1,5 @@
 import test_tabs { open_tab }
-import ./player { dial, figure, pencil }
+import ./tests/helpers/player { dial, figure, pencil }
 
 with test_tabs
 

@@ -1,7 +1,8 @@
 // "Note these down" writes what a hint has found into the notes.
 import json
 import test_tabs { BrowserTab, css, open_tab }
-import ./player { figure, open_hard_tower, pick, saved_progress, tag, write_note }
+import ./tests/helpers/player { figure, open_hard_tower, pick, tag, write_note }
+import ./tests/helpers/saves { saved_progress, store_save }
 
 with test_tabs
 
@@ -79,7 +80,7 @@ test "it writes over no jotting, mark or narrower list that this tab never heard
   work.notes[12] = "ask D"
   work.notes[15] = "10-20"
   work.marks[6] = 10
-  tab.store(:local, "shower-pipes", json.encode(theirs), is_heard: false)
+  store_save(tab, json.encode(theirs), is_heard: false)
   tab.click("Note these down")
   expect notes(tab) == [("H", "10 40 70"), ("M", "10 13 … 70"), ("N", "ask D"), ("R", "10–20")]
   expect figure(tab, "G") == "10°" and not saved_progress(tab).sheets["tower-3"].notes.has(6)

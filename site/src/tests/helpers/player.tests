@@ -5,13 +5,11 @@
 //   H = (A + E) / 2 = 20   J = (B + F) / 2 = 60   K = (C + G) / 2 = 25   L = (G + D) / 2 = 55
 //
 // Its thermometers are on H and L.
-import json
 import test_tabs { BrowserTab, css, open_blank_tab, open_tab }
-import ./rules/building { parse_address }
-import ./rules/generator { puzzle_at }
-import ./rules/plumbing { name_of }
-import ./rules/progress { Progress }
-import ./rules/puzzle { Puzzle }
+import ../../rules/building { parse_address }
+import ../../rules/generator { puzzle_at }
+import ../../rules/plumbing { name_of }
+import ../../rules/puzzle { Puzzle }
 
 pub fn puzzle_named(slug: Str) -> Puzzle {
   puzzle_at(parse_address(slug) else panic("no such puzzle"))
@@ -100,8 +98,4 @@ pub fn finish(tab: BrowserTab, slug: Str) {
   for at, temperature in puzzle.solution {
     if not puzzle.has_thermometer(at) { pencil(tab, name_of(at), "{temperature}") }
   }
-}
-
-pub fn saved_progress(tab: BrowserTab) -> Progress {
-  json.decode<Progress>(tab.stored(:local, "shower-pipes") else panic("nothing is saved"))
 }
