@@ -1,9 +1,7 @@
-import test_tabs { BrowserTab, css, open_tab, role }
-import ./tests/helpers/player { dial, figure, pencil }
+import test_tabs { css, open_tab, role }
+import ./tests/helpers/player { dial, figure, pencil, sign }
 
 with test_tabs
-
-fn sign(tab: BrowserTab) -> Text { tab.texts(css(".sign text"))[0] }
 
 test "a link opens its own puzzle" {
   tab = open_tab("/?puzzle=tower-3")

@@ -1,4 +1,5 @@
-import test_tabs { BrowserTab, css, open_tab, role }
+import test_tabs { BoundingBox, BrowserTab, css, open_tab, role }
+import ./tests/helpers/boxes { is_inside }
 import ./tests/helpers/player { dial, figure, open_hard_tower }
 
 with test_tabs
@@ -29,10 +30,8 @@ test "on a phone, the board and the keypad share the screen, and no dials overla
 // Whether all of something is in a window of 820 by 600, to the right of the whole board.
 fn is_beside_board(tab: BrowserTab, selector: Str) -> Bool {
   (board, box) = (tab.bounding_box(css(".board")), tab.bounding_box(css(selector)))
-  is_in_view = [board, box].all(
-    it => it.x >= 0.0 and it.y >= 0.0 and it.x + it.width <= 820.0 and it.y + it.height <= 600.0
-  )
-
+  window = BoundingBox { x: 0.0, y: 0.0, width: 820.0, height: 600.0 }
+  is_in_view = is_inside(board, window) and is_inside(box, window)
   is_in_view and box.x >= board.x + board.width and tab.bounding_box(css("h1")).y >= 0.0
 }
 

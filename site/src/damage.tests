@@ -4,7 +4,7 @@ import test_tabs { open_blank_tab, open_tab, role, wait }
 import ./rules/building { Address }
 import ./rules/progress { Progress }
 import ./rules/sheet { Sheet }
-import ./tests/helpers/player { figure, pencil }
+import ./tests/helpers/player { figure, pencil, pencil_marks }
 import ./tests/helpers/saves { open_with, saved_progress, set_aside, store_save }
 
 with test_tabs
@@ -21,8 +21,7 @@ test "a damaged Cottage No. 2 costs Cottage No. 1 and the solved buildings nothi
   pencil(tab, "F", "50")
   tab.reload()
   expect figure(tab, "E") == "30°" and figure(tab, "F") == "50°"
-  for mark in "A10 B70 C10 D70 G40 J60 K25".words() { pencil(tab, mark[..1], mark[1..]) }
-
+  pencil_marks(tab, "A10 B70 C10 D70 G40 J60 K25")
   expect tab.is_visible("You've plumbed 3 buildings.")
   expect set_aside(tab, ".unread") == text
 }

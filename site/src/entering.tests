@@ -1,7 +1,7 @@
 // Enter ends a number or a note. On a French keyboard, Shift is often still down from the digits.
 import test_tabs { css, open_tab, wait }
 import ./rules/progress { Progress }
-import ./tests/helpers/player { dial, figure, finish, pencil, pick, tag }
+import ./tests/helpers/player { dial, figure, finish, pencil, pencil_marks, pick, tag }
 import ./tests/helpers/saves { saved_progress }
 
 with test_tabs
@@ -19,8 +19,7 @@ test "Shift+Enter leaves an inlet's number, ends a note, and turns no tap" {
   tab.press("shift+enter")
   expect tag(tab, "E") == "30" and tab.is_focused(dial("E"))
 
-  for mark in "C10 D70 E30 F50 G40 J60 K25".words() { pencil(tab, mark[..1], mark[1..]) }
-
+  pencil_marks(tab, "C10 D70 E30 F50 G40 J60 K25")
   for key in ["up", "up", "left", "left", "left"] { tab.press(key) }
 
   expect tab.is_focused(dial("A"))
@@ -47,7 +46,7 @@ test "Enter on any dial, whatever is held with it, changes no mark and turns no 
     finish(tab, "cottage-1")
     tab.click(dial("D"))
   } else {
-    for mark in "A10 B70 E30".words() { pencil(tab, mark[..1], mark[1..]) }
+    pencil_marks(tab, "A10 B70 E30")
   }
 
   before = (tab.texts(css(".dial")), saved_progress(tab))

@@ -1,15 +1,9 @@
 // From 320 pixels wide, the page never scrolls sideways, and each button stays inside its panel.
-import test_tabs { BoundingBox, BrowserTab, css }
-import ./tests/helpers/player { dial, finish, open_sized, pencil, write_note }
+import test_tabs { BrowserTab, css }
+import ./tests/helpers/boxes { is_inside, open_sized }
+import ./tests/helpers/player { dial, finish, pencil, write_note }
 
 with test_tabs
-
-fn is_inside(inner: BoundingBox, outer: BoundingBox) -> Bool {
-  inner.x >= outer.x
-    and inner.y >= outer.y
-    and inner.x + inner.width <= outer.x + outer.width
-    and inner.y + inner.height <= outer.y + outer.height
-}
 
 fn check_toolbar(tab: BrowserTab) {
   expect not tab.overflows_horizontally(css("html"))

@@ -1,6 +1,6 @@
 // A button that goes when it's pressed hands the focus to another, so the keyboard can carry on.
 import test_tabs { BrowserTab, css, open_tab }
-import ./tests/helpers/player { dial, finish, pencil }
+import ./tests/helpers/player { dial, finish, pencil_marks }
 
 with test_tabs
 
@@ -18,8 +18,7 @@ test "each button of a hint leaves the focus on a button, and in the hint while 
 
   // With J at 40° the hint has a nudge and seven steps, and at 41° it points out the mistake.
   (mark, requests) = each(("40", 1), ("40", 2), ("40", 3), ("40", 7), ("40", 8), ("41", 1))
-  for (letter, digits) in [("P", "70"), ("T", "60"), ("J", mark)] { pencil(tab, letter, digits) }
-
+  pencil_marks(tab, "P70 T60 J{mark}")
   for _ in 0..requests { tab.press("?") }
 
   check_buttons_of(tab, ".advice")

@@ -1,7 +1,9 @@
 import test_tabs { BrowserTab, css, open_tab, role }
 import ./rules/algebra { node_named }
 import ./rules/reader { Reader, Words, read_shorthand }
-import ./tests/helpers/player { dial, figure, pencil, place_of, puzzle_named, take_hint }
+import ./tests/helpers/player {
+  dial, figure, open_hard_tower, pencil, place_of, puzzle_named, take_hint,
+}
 
 with test_tabs
 
@@ -30,9 +32,7 @@ test "a hint starts as a nudge, then explains, and then writes the number" {
 
 test "a longer hint shows what it has found on the board" {
   set_time_limit(120s)
-  tab = open_tab("/?puzzle=tower-3")
-  for mark in "P70 T60 J40".words() { pencil(tab, mark[..1], mark[1..]) }
-
+  tab = open_hard_tower()
   for _ in 0..3 { tab.press("?") }
 
   // N = (D + 40) / 2, and 2R = 110 - Q - 2L.
@@ -49,9 +49,7 @@ test "a longer hint shows what it has found on the board" {
 
 test "when Previous step goes, Next step takes its focus" {
   set_time_limit(120s)
-  tab = open_tab("/?puzzle=tower-3")
-  for mark in "P70 T60 J40".words() { pencil(tab, mark[..1], mark[1..]) }
-
+  tab = open_hard_tower()
   for _ in 0..4 { tab.press("?") }
 
   expect tab.texts(css(".advice small")) == ["step 3 of 7"]

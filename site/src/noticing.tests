@@ -1,7 +1,8 @@
 // A player who gets something else than they came for is told so.
 import test_tabs { BrowserTab, css, open_tab, role, wait }
 import ./rules/building { Building }
-import ./tests/helpers/player { dial, figure, finish, is_on_screen, open_sized, pencil }
+import ./tests/helpers/boxes { is_on_screen, open_sized }
+import ./tests/helpers/player { dial, figure, finish, pencil, sign }
 import ./tests/helpers/saves { open_with, saved_text, set_aside, store_save }
 
 with test_tabs
@@ -12,8 +13,6 @@ fn bad_link(title: Str) -> Text { "That link doesn't name a puzzle, so here's {t
 
 // What the page says, in a way that a screen reader hears at once.
 fn notices(tab: BrowserTab) -> List<Text> { tab.texts(role(:alert)) }
-
-fn sign(tab: BrowserTab) -> Text { tab.texts(css(".sign text"))[0] }
 
 test "capitals in a link don't matter, and a link to no puzzle says what opened" {
   tab = open_tab("/?puzzle=Tower-5")

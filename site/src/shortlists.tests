@@ -1,5 +1,6 @@
 // How the page shows what it makes of a note.
 import test_tabs { BoundingBox, BrowserTab, css, open_tab }
+import ./tests/helpers/boxes { is_inside }
 import ./tests/helpers/player { dial, pencil, tag, write_note }
 
 with test_tabs
@@ -54,9 +55,7 @@ test "a note has up to 200 characters, and a long jotting is cut to fit its dial
       write_note(tab, "G", "")
       tab.paste("Note", note)
       expect tab.attribute("Note", "maxlength") == "200" and tab.value("Note") == note
-      (face, text) = (tab.bounding_box(dial("G")), tab.bounding_box(css(".note")))
-      expect face.x <= text.x and text.x + text.width <= face.x + face.width
-      expect face.y <= text.y and text.y + text.height <= face.y + face.height
+      expect is_inside(tab.bounding_box(css(".note")), tab.bounding_box(dial("G")))
     }
   }
 }

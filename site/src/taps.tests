@@ -214,7 +214,7 @@ test "a tower's side inlets turn, and playing it again brings back its thermomet
   expect dials(tab) == "{"? ".repeat(19)}22 ? ? 65"
 }
 
-fn reason(tab: BrowserTab) -> Text { tab.texts(css(".news [role='alert']")).join("") }
+fn why_stuck(tab: BrowserTab) -> Text { tab.texts(css(".news [role='alert']")).join("") }
 
 // Turning B of Tower No. 3 would make R (2×30 + 35) ÷ 3.
 const b_is_refused = "B won't turn, since R wouldn't be a whole number of degrees."
@@ -224,24 +224,24 @@ test "an inlet won't turn if a junction wouldn't be a whole number" {
   tab.click(dial("K"))
   before = dials(tab)
   tab.click(dial("B"))
-  expect dials(tab) == before and reason(tab) == b_is_refused
+  expect dials(tab) == before and why_stuck(tab) == b_is_refused
   expect tab.texts(css(".dial:has(.lock) .letter")) == ["B"]
   tab.click(dial("P"))
-  expect figure(tab, "P") == "10°" and reason(tab) == "" and tab.count(css(".lock")) == 0
+  expect figure(tab, "P") == "10°" and why_stuck(tab) == "" and tab.count(css(".lock")) == 0
 }
 
 test "a refusal's reason goes when the taps go back" {
   tab = open_finished("tower-3")
   tab.click(dial("K"))
   tab.click(dial("B"))
-  expect reason(tab) == b_is_refused
+  expect why_stuck(tab) == b_is_refused
   match each("button", "undo", "visit") {
     "button" => tab.click("Put the taps back")
     "undo" => for keys in ["ctrl+z", "ctrl+shift+z"] { tab.press(keys) }
     else => for button in ["Next number", "Previous number"] { tab.click(button) }
   }
 
-  expect tab.is_visible(invitation) and reason(tab) == ""
+  expect tab.is_visible(invitation) and why_stuck(tab) == ""
 }
 
 test "where no inlet will turn, the finale says so and invites nothing" {
@@ -250,7 +250,7 @@ test "where no inlet will turn, the finale says so and invites nothing" {
   before = dials(tab)
   for letter in "A B C D E".words() {
     tab.click(dial(letter))
-    expect dials(tab) == before and reason(tab).starts_with("{letter} won't turn")
+    expect dials(tab) == before and why_stuck(tab).starts_with("{letter} won't turn")
   }
 }
 

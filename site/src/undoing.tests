@@ -23,7 +23,7 @@ fn type_note(tab: BrowserTab, letter: Str, note: Str) {
 }
 
 // The notes on E and F, which have to be the same on the dials as in the save.
-fn notes(tab: BrowserTab) -> List<Text> {
+fn notes_on_e_and_f(tab: BrowserTab) -> List<Text> {
   saved = saved_sheet(tab).notes
   shown = ["E", "F"].map(letter => tag(tab, letter))
   expect shown == [4, 5].map(at => "{saved.get(at) else ""}")
@@ -41,12 +41,14 @@ test "Ctrl+Z in another junction's Note field brings a deleted note back to its 
   pick(tab, "F")
   tab.click("Note")
   tab.press("ctrl+z")
-  expect notes(tab) == ["10 30", ""] and tab.value("Note") == "" and tab.is_focused("Note")
+  expect notes_on_e_and_f(tab) == ["10 30", ""]
+    and tab.value("Note") == ""
+    and tab.is_focused("Note")
   tab.press("ctrl+shift+z")
-  expect notes(tab) == ["", ""]
+  expect notes_on_e_and_f(tab) == ["", ""]
   tab.press("ctrl+z")
   tab.reload()
-  expect notes(tab) == ["10 30", ""]
+  expect notes_on_e_and_f(tab) == ["10 30", ""]
 }
 
 test "Ctrl+Shift+Z in the Note field puts back just what Ctrl+Z took" {
@@ -57,9 +59,9 @@ test "Ctrl+Shift+Z in the Note field puts back just what Ctrl+Z took" {
   pick(tab, "E")
   tab.click("Note")
   tab.press("ctrl+z")
-  expect notes(tab) == ["30", ""]
+  expect notes_on_e_and_f(tab) == ["30", ""]
   tab.press("ctrl+shift+z")
-  expect notes(tab) == ["30", "50"] and tab.value("Note") == "30"
+  expect notes_on_e_and_f(tab) == ["30", "50"] and tab.value("Note") == "30"
 }
 
 test "Ctrl+Z in the Puzzle No. field changes no note, and leaves the focus there" {
@@ -77,7 +79,7 @@ test "Ctrl+Z in the Puzzle No. field changes no note, and leaves the focus there
   tab.click("Puzzle No.")
   for _ in 0..3 { tab.press("ctrl+z") }
 
-  expect notes(tab) == ["30", "50"] and tab.is_focused("Puzzle No.")
+  expect notes_on_e_and_f(tab) == ["30", "50"] and tab.is_focused("Puzzle No.")
 }
 
 test "when Ctrl+Z takes the Note field away, the selected dial gets the focus and the next keys" {
@@ -109,7 +111,7 @@ test "Ctrl+Z takes back a digit that was typed in the Puzzle No. field, and no m
   expect tab.value("Puzzle No.") != "1"
   for _ in 0..3 { tab.press("ctrl+z") }
 
-  expect tab.value("Puzzle No.") == "1" and notes(tab) == ["30", ""]
+  expect tab.value("Puzzle No.") == "1" and notes_on_e_and_f(tab) == ["30", ""]
 }
 
 // Makes one change to E or F, or types in Puzzle No., which the browser remembers too.

@@ -11,7 +11,8 @@ fn go_to_step(tab: BrowserTab, step: Int) {
   for _ in 0..step { tab.click(css(".advice .primary")) }
 }
 
-fn notes(tab: BrowserTab) -> List<(Text, Text)> {
+// Each dial that shows a note, as its letter and that note.
+fn noted_dials(tab: BrowserTab) -> List<(Text, Text)> {
   tab.texts(css(".dial:has(.note) .letter")).map(letter => (letter, tag(tab, letter)))
 }
 
@@ -29,11 +30,11 @@ test "all that the steps have found is noted as one step of Undo, and the next h
     ("N", "25 55"),
     ("R", "10–40"),
   ]
-  expect notes(tab) == found
+  expect noted_dials(tab) == found
   tab.click("Undo")
-  expect notes(tab).is_empty() and figure(tab, "J") == "40°"
+  expect noted_dials(tab).is_empty() and figure(tab, "J") == "40°"
   tab.click("Redo")
-  expect notes(tab) == found
+  expect noted_dials(tab) == found
   tab.reload()
   pick(tab, "M")
   expect tab.value("Note") == "10-70/3"
@@ -61,7 +62,7 @@ test "a jotting is left alone, and so is all that later steps found" {
 
   expect tab.texts(css(".advice small")) == ["step 2 of 7"]
   tab.click("Note these down")
-  expect notes(tab) == [("N", "ask D"), ("R", "10–40")]
+  expect noted_dials(tab) == [("N", "ask D"), ("R", "10–40")]
 }
 
 test "it isn't offered for a step that only finds an inlet" {
@@ -82,6 +83,7 @@ test "it writes over no jotting, mark or narrower list that this tab never heard
   work.marks[6] = 10
   store_save(tab, json.encode(theirs), is_heard: false)
   tab.click("Note these down")
-  expect notes(tab) == [("H", "10 40 70"), ("M", "10 13 … 70"), ("N", "ask D"), ("R", "10–20")]
+  expect noted_dials(tab)
+    == [("H", "10 40 70"), ("M", "10 13 … 70"), ("N", "ask D"), ("R", "10–20")]
   expect figure(tab, "G") == "10°" and not saved_progress(tab).sheets["tower-3"].notes.has(6)
 }

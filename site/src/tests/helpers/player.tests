@@ -5,7 +5,7 @@
 //   H = (A + E) / 2 = 20   J = (B + F) / 2 = 60   K = (C + G) / 2 = 25   L = (G + D) / 2 = 55
 //
 // Its thermometers are on H and L.
-import test_tabs { BrowserTab, css, open_blank_tab, open_tab }
+import test_tabs { BrowserTab, css, open_tab }
 import ../../rules/building { parse_address }
 import ../../rules/generator { puzzle_at }
 import ../../rules/plumbing { name_of }
@@ -15,19 +15,8 @@ pub fn puzzle_named(slug: Str) -> Puzzle {
   puzzle_at(parse_address(slug) else panic("no such puzzle"))
 }
 
-pub fn open_sized(address: Str, width: Int, height: Int, is_touch: Bool = false) -> BrowserTab {
-  tab = open_blank_tab()
-  if is_touch { tab.add_touch_screen() }
-  tab.resize(width, height)
-  tab.visit(address)
-  tab
-}
-
-// Whether all of something is between the window's top and its bottom, to within a pixel.
-pub fn is_on_screen(tab: BrowserTab, target: Str, height: Int) -> Bool {
-  box = tab.bounding_box(target)
-  box.y > -1.0 and box.y + box.height < F64(height) + 1.0
-}
+// The open puzzle's name, from the sign on its roof.
+pub fn sign(tab: BrowserTab) -> Text { tab.texts(css(".sign text"))[0] }
 
 fn dial_id(letter: Str) -> Text {
   "#dial-{"ABCDEFGHJKLMNPQRSTUVWXYZ".find_bytes(letter) else panic("no such letter")}"
@@ -59,6 +48,11 @@ pub fn pencil(tab: BrowserTab, letter: Str, digits: Str) {
   for digit in digits.chars { tab.press("{digit}") }
 }
 
+// Pencils in marks that are written as "A10 B70".
+pub fn pencil_marks(tab: BrowserTab, marks: Str) {
+  for mark in marks.words() { pencil(tab, mark[..1], mark[1..]) }
+}
+
 pub fn write_note(tab: BrowserTab, letter: Str, note: Str) {
   pick(tab, letter)
   tab.type("Note", note)
@@ -81,15 +75,12 @@ pub fn start_over(tab: BrowserTab) {
 }
 
 // Fills in all of Cottage No. 1 but K.
-pub fn nearly_finish(tab: BrowserTab) {
-  for mark in "A10 B70 C10 D70 E30 F50 G40 J60".words() { pencil(tab, mark[..1], mark[1..]) }
-}
+pub fn nearly_finish(tab: BrowserTab) { pencil_marks(tab, "A10 B70 C10 D70 E30 F50 G40 J60") }
 
 // Tower No. 3, at a point where the hint takes seven steps.
 pub fn open_hard_tower() -> BrowserTab {
   tab = open_tab("/?puzzle=tower-3")
-  for mark in "P70 T60 J40".words() { pencil(tab, mark[..1], mark[1..]) }
-
+  pencil_marks(tab, "P70 T60 J40")
   tab
 }
 
