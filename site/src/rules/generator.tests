@@ -1,28 +1,7 @@
 import codec
 import sha256
 import ./by_hand { fill_by_hand }
-import ./plumbing { Node }
-
-// Runs the water down from the inlets whose bits are set in `hot_inlets`. It shares no code with
-// the rules, and gives none if some junction isn't a whole number.
-pub fn run_water(nodes: [Node], hot_inlets: Int) -> List<Int>? {
-  var temperatures = List<Int>(), bits = hot_inlets
-  for node in nodes {
-    if node.feeds.is_empty() {
-      temperatures.push(if bits % 2 == 1 { 70 } else { 10 })
-      bits /= 2
-      continue
-    }
-
-    shares = node.feeds.flat_map(
-      pipe => List.filled(if pipe.width == :wide { 2 } else { 1 }, temperatures[pipe.from])
-    )
-    if shares.sum() % shares.size != 0 { return none }
-    temperatures.push(shares.sum() / shares.size)
-  }
-
-  temperatures
-}
+import ./water_model { run_water }
 
 pub fn answers_by_trial(made: Puzzle) -> List<List<Int>> {
   settings = 2.pow(made.nodes.count(node => node.feeds.is_empty()))

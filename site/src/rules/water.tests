@@ -1,7 +1,8 @@
 import ./building { Address, Building }
-import ./generator { puzzle_at, run_water }
+import ./generator { puzzle_at }
 import ./puzzle { Puzzle }
 import ./samples { hut, hut_temperatures, narrow, wide }
+import ./water_model { run_water }
 
 expect after_turning(hut(), hut_temperatures, 0) == :whole([10, 10, 70, 10, 30, 20])
 expect after_turning(hut(), hut_temperatures, 2) == :whole([70, 10, 10, 40, 10, 25])

@@ -14,7 +14,7 @@ var rows_run = 0
 // Trying a tap shows its effect at once, even if the water was still on its way down.
 live wet_rows = if taps.has_been_tried { game.address.building.rows } else { @rows_run }
 
-task run_water {
+task wet_each_row {
   restart on game.is_finished, game.address
 
   @rows_run = 0
