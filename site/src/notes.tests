@@ -35,34 +35,3 @@ test "a mark covers a note, and Erase takes the mark first" {
   tab.click("Erase")
   expect tab.count(css(".note")) == 0 and tab.value("Note") == ""
 }
-
-test "a run of typing is undone as a whole" {
-  tab = open_tab("/")
-  pencil(tab, "F", "50")
-  tab.click(dial("E"))
-  for typed in ["o", "od", "odd"] { tab.type("Note", typed) }
-
-  tab.click("Undo")
-  expect tab.value("Note") == "" and figure(tab, "F") == "50°"
-}
-
-test "a note that's left, and then typed over, comes back with Undo" {
-  tab = open_tab("/")
-  tab.click(dial("E"))
-  tab.type("Note", "10 30 50")
-  tab.press("enter")
-  tab.type("Note", "x")
-  tab.click("Undo")
-  expect tab.value("Note") == "10 30 50"
-}
-
-test "typing that starts by retyping the old note is still a step of its own" {
-  tab = open_tab("/")
-  tab.click(dial("E"))
-  tab.type("Note", "3")
-  pencil(tab, "F", "50")
-  tab.click(dial("E"))
-  tab.type("Note", "30")
-  tab.click("Undo")
-  expect tab.value("Note") == "3" and figure(tab, "F") == "50°"
-}

@@ -1,11 +1,148 @@
 // Undo and Redo, however they're reached, only give marks and notes that the puzzle had before.
+import json
 import random
-import test_tabs { BrowserTab, css, open_tab }
-import ./rules/sheet { Sheet }
-import ./tests/helpers/player { dial, figure, nearly_finish, pencil, pick, tag }
-import ./tests/helpers/saves { saved_sheet }
+import test_tabs { BrowserTab, css, open_tab, wait }
+import ../rules/building { Address }
+import ../rules/sheet { Sheet }
+import ./helpers/deeds { Deed, perform }
+import ./helpers/player { dial, figure, nearly_finish, pencil, pick, start_over, tag }
+import ./helpers/saves { saved_progress, saved_sheet, store_save }
 
 with test_tabs
+
+test "marks are undone and redone one at a time, and writing the same mark twice is one step" {
+  tab = open_tab("/")
+  expect tab.is_disabled("Undo") and tab.is_disabled("Redo") and tab.is_disabled("Start over")
+  pencil(tab, "E", "303131")
+  tab.click("Undo")
+  expect figure(tab, "E") == "30°"
+  tab.press("ctrl+z")
+  expect figure(tab, "E") == "?" and tab.is_disabled("Undo")
+  tab.click("Redo")
+  tab.press("ctrl+shift+z")
+  expect figure(tab, "E") == "31°"
+}
+
+test "starting over can be undone" {
+  tab = open_tab("/")
+  pencil(tab, "E", "30")
+  pencil(tab, "F", "504")
+  start_over(tab)
+  expect figure(tab, "E") == "?" and figure(tab, "F") == "?"
+  tab.click("Undo")
+  expect figure(tab, "E") == "30°" and figure(tab, "F") == "50°"
+}
+
+test "starting over can still be undone after a link is opened in another tab" {
+  tab = open_tab("/")
+  pencil(tab, "E", "30")
+  start_over(tab)
+  _ = open_tab("/?puzzle=hotel-2")
+  wait(1s)
+  tab.press("ctrl+z")
+  expect figure(tab, "E") == "30°"
+}
+
+test "each puzzle keeps its own marks, and Undo never reaches into another" {
+  tab = open_tab("/")
+  pencil(tab, "E", "30")
+  tab.click("Next number")
+  expect figure(tab, "E") == "?" and tab.is_disabled("Undo")
+  tab.back()
+  expect figure(tab, "E") == "30°"
+  tab.reload()
+  expect figure(tab, "E") == "30°"
+}
+
+test "a run of typing is undone as a whole" {
+  tab = open_tab("/")
+  pencil(tab, "F", "50")
+  tab.click(dial("E"))
+  for typed in ["o", "od", "odd"] { tab.type("Note", typed) }
+
+  tab.click("Undo")
+  expect tab.value("Note") == "" and figure(tab, "F") == "50°"
+}
+
+test "a note that's left, and then typed over, comes back with Undo" {
+  tab = open_tab("/")
+  tab.click(dial("E"))
+  tab.type("Note", "10 30 50")
+  tab.press("enter")
+  tab.type("Note", "x")
+  tab.click("Undo")
+  expect tab.value("Note") == "10 30 50"
+}
+
+test "typing that starts by retyping the old note is still a step of its own" {
+  tab = open_tab("/")
+  tab.click(dial("E"))
+  tab.type("Note", "3")
+  pencil(tab, "F", "50")
+  tab.click(dial("E"))
+  tab.type("Note", "30")
+  tab.click("Undo")
+  expect tab.value("Note") == "3" and figure(tab, "F") == "50°"
+}
+
+// What another tab can save without touching this tab's sheet.
+type Errand = visit | play | solve
+
+fn run_errand(tab: BrowserTab, errand: Errand, is_heard: Bool) {
+  var theirs = saved_progress(tab)
+  hotel = Address { building: :hotel }
+  match errand {
+    :visit => theirs.record_visit(hotel)
+    :play => theirs.sheets.get_or_insert(hotel.slug(), Sheet {}).marks[0] = 70
+    :solve => _ = theirs.solved.add(hotel.slug())
+  }
+
+  store_save(tab, json.encode(theirs), is_heard: is_heard)
+}
+
+// Presses a button for as long as it can, and returns each sheet on the way.
+fn sheets_through(tab: BrowserTab, button: Str) -> List<Sheet> {
+  var sheets: List<Sheet> = [saved_sheet(tab)]
+  while tab.is_enabled(button) {
+    tab.click(button)
+    if sheets.last() != saved_sheet(tab) { sheets.push(saved_sheet(tab)) }
+  }
+
+  sheets
+}
+
+type Event = here(Deed) | elsewhere(errand: Errand, is_heard: Bool)
+type Events = List<Event> where it.size <= 7
+
+fn check_history(events: [Event]) {
+  tab = open_tab("/")
+  pencil(tab, "J", "60")
+  var sheets: List<Sheet> = [Sheet {}, saved_sheet(tab)]
+  for event in events {
+    match event {
+      :here(:undo | :redo) => continue
+      :here(deed) => perform(tab, deed)
+      :elsewhere(errand, is_heard) => run_errand(tab, errand, is_heard)
+    }
+
+    if sheets.last() != saved_sheet(tab) { sheets.push(saved_sheet(tab)) }
+  }
+
+  expect sheets_through(tab, "Undo") == sheets.reversed()
+  expect sheets_through(tab, "Redo") == sheets
+}
+
+test "Undo and Redo pass through every sheet, whatever is done to other puzzles" (events: Events) {
+  set_time_limit(120s)
+  check_history(events.filter(it => it != :here(:take_hint)))
+}
+
+// A hint's styles need Chromium, which is too slow for hundreds of runs.
+test "Undo and Redo pass through what a hint writes and rubs out" {
+  set_time_limit(120s)
+  hint = Event.here(:take_hint)
+  check_history([hint, :elsewhere(:play, true), :here(:turn_inlet), hint, :here(:jot), hint])
+}
 
 // Only Chromium has an Undo of its own, and a test moves there once it measures something.
 fn open_in_chromium() -> BrowserTab {
