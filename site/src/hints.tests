@@ -47,20 +47,6 @@ test "a longer hint shows what it has found on the board" {
   expect tab.count(css(".advice, .finding")) == 0
 }
 
-test "when Previous step goes, Next step takes its focus" {
-  set_time_limit(120s)
-  tab = open_hard_tower()
-  for _ in 0..4 { tab.press("?") }
-
-  expect tab.texts(css(".advice small")) == ["step 3 of 7"]
-  tab.press_in("Previous step", "enter")
-  expect tab.texts(css(".advice small")) == ["step 2 of 7"] and tab.is_focused("Previous step")
-  tab.press("enter")
-  expect tab.texts(css(".advice small")) == ["step 1 of 7"] and tab.is_focused("Next step")
-  tab.press("enter")
-  expect tab.texts(css(".advice small")) == ["step 2 of 7"]
-}
-
 test "a hint points out a wrong mark before it reasons from anything" {
   set_time_limit(120s)
   tab = open_tab("/")

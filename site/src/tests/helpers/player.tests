@@ -53,6 +53,9 @@ pub fn pencil_marks(tab: BrowserTab, marks: Str) {
   for mark in marks.words() { pencil(tab, mark[..1], mark[1..]) }
 }
 
+// The reason that's given for a refused number, if any.
+pub fn why_refused(tab: BrowserTab) -> Text { tab.texts(css(".refusal")).join(" ") }
+
 pub fn write_note(tab: BrowserTab, letter: Str, note: Str) {
   pick(tab, letter)
   tab.type("Note", note)

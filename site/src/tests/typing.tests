@@ -1,6 +1,6 @@
-// A refused number writes nothing, and has no effect on the number that's typed after it.
-import test_tabs { BrowserTab, css, open_tab }
-import ./tests/helpers/player { dial, figure, pencil, pick }
+// Writing a temperature. A refused number writes nothing, and has no effect on the next.
+import test_tabs { open_tab }
+import ./helpers/player { dial, figure, pencil, pick, why_refused }
 
 with test_tabs
 
@@ -8,36 +8,84 @@ const out_of_range = "A temperature is from 10° to 70°."
 const lukewarm = "An inlet is either 10° or 70°."
 const metered = "A thermometer's reading can't be changed."
 
-fn reason(tab: BrowserTab) -> Text { tab.texts(css(".refusal")).join(" ") }
+test "a temperature is written from the keyboard or the keypad" {
+  tab = open_tab("/")
+  pencil(tab, "E", "3")
+  expect figure(tab, "E") == "3_"
+  tab.click("4")
+  expect figure(tab, "E") == "34°"
+  tab.click("Erase")
+  expect figure(tab, "E") == "?"
+}
+
+test "half a number is dropped when the player moves on, and the old mark stays" {
+  tab = open_tab("/")
+  pencil(tab, "E", "304")
+  pencil(tab, "F", "5")
+  expect figure(tab, "E") == "30°" and figure(tab, "F") == "5_"
+  pencil(tab, "E", "6")
+  tab.press(each("backspace", "escape"))
+  expect figure(tab, "E") == "30°"
+}
+
+test "an impossible temperature is refused, with the reason" {
+  tab = open_tab("/")
+  pencil(tab, "E", "30")
+  pencil(tab, "E", each("71", "85", "05"))
+  expect figure(tab, "E") == "30°"
+  expect tab.is_visible("A temperature is from 10° to 70°.")
+  pencil(tab, "A", each("40", "15"))
+  expect figure(tab, "A") == "?"
+  expect tab.is_visible("An inlet is either 10° or 70°.")
+}
+
+test "a thermometer can't be written over or erased" {
+  tab = open_tab("/")
+  pencil(tab, "H", "33")
+  expect tab.is_visible("A thermometer's reading can't be changed.")
+  tab.press("h")
+  tab.press("delete")
+  expect figure(tab, "H") == "20°" and not tab.is_visible("Erase")
+}
+
+test "an inlet is set by its buttons, by its keys, or by pressing it again" {
+  tab = open_tab("/")
+  for expected in ["?", "10°", "70°", "?"] {
+    tab.click(dial("B"))
+    expect figure(tab, "B") == expected
+  }
+
+  tab.click("Hot 70°")
+  expect figure(tab, "B") == "70°" and tab.has_text(dial("B"), "hot")
+  tab.click("Cold 10°")
+  expect figure(tab, "B") == "10°" and tab.has_text(dial("B"), "cold")
+  tab.press("h")
+  expect figure(tab, "B") == "70°"
+  tab.press("c")
+  expect figure(tab, "B") == "10°"
+}
 
 test "85 is refused whole, and the 35 that corrects it is written" {
   tab = open_tab("/")
   pencil(tab, "E", "8")
-  expect figure(tab, "E") == "8_" and reason(tab) == out_of_range
+  expect figure(tab, "E") == "8_" and why_refused(tab) == out_of_range
   tab.press("5")
-  expect figure(tab, "E") == "?" and reason(tab) == out_of_range and tab.is_disabled("Undo")
+  expect figure(tab, "E") == "?" and why_refused(tab) == out_of_range and tab.is_disabled("Undo")
   pencil(tab, "E", "35")
-  expect figure(tab, "E") == "35°" and reason(tab) == ""
+  expect figure(tab, "E") == "35°" and why_refused(tab) == ""
 }
 
 test "41 is refused whole on an inlet, and Backspace takes back a stray digit" {
   tab = open_tab("/")
   pencil(tab, "A", "41")
-  expect figure(tab, "A") == "?" and reason(tab) == lukewarm
+  expect figure(tab, "A") == "?" and why_refused(tab) == lukewarm
   pencil(tab, "A", "10")
   expect figure(tab, "A") == "10°"
   pencil(tab, "E", "309")
   tab.press("backspace")
-  expect figure(tab, "E") == "30°" and reason(tab) == ""
+  expect figure(tab, "E") == "30°" and why_refused(tab) == ""
   pencil(tab, "E", "45")
   expect figure(tab, "E") == "45°"
-}
-
-test "Enter after a refused number leaves its reason" {
-  tab = open_tab("/")
-  pencil(tab, "E", "75")
-  tab.press("enter")
-  expect figure(tab, "E") == "?" and reason(tab) == out_of_range
 }
 
 // One dial of each kind in Cottage No. 1.
@@ -112,7 +160,7 @@ fn check_typing(strokes: [Stroke]) {
     model.follow(stroke)
     expect Kind.all.map(kind => figure(tab, kind.letter))
       == Kind.all.map(kind => model.figure(kind))
-    expect reason(tab) == if model.is_refused { model.kind.reason } else { "" }
+    expect why_refused(tab) == if model.is_refused { model.kind.reason } else { "" }
   }
 }
 

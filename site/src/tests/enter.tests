@@ -1,10 +1,48 @@
-// Enter ends a number or a note. On a French keyboard, Shift is often still down from the digits.
+// Enter ends a number or a note, and changes nothing. On a French keyboard, Shift is often still
+// down from the digits.
 import test_tabs { css, open_tab, wait }
-import ./rules/progress { Progress }
-import ./tests/helpers/player { dial, figure, finish, pencil, pencil_marks, pick, tag }
-import ./tests/helpers/saves { saved_progress }
+import ../rules/progress { Progress }
+import ./helpers/player { dial, figure, finish, pencil, pencil_marks, pick, tag, why_refused }
+import ./helpers/saves { saved_progress }
 
 with test_tabs
+
+test "Enter after an inlet's number leaves that number" {
+  tab = open_tab("/")
+  pencil(tab, "A", "10")
+  tab.press("enter")
+  expect figure(tab, "A") == "10°"
+}
+
+test "Enter after a typed temperature changes nothing, whichever control had the focus" {
+  set_time_limit(120s)
+  tab = open_tab("/")
+  (letter, keys, written) =
+    each(("E", "31", "31°"), ("A", "70", "70°"), ("A", "h", "70°"), ("A", "c", "10°"))
+  pencil(tab, letter, "10")
+  tab.focus(each(dial(letter), dial("B"), "Erase", "Undo", "Start over", "Next number"))
+  pencil(tab, letter, keys)
+  before = tab.screen()
+  tab.press("enter")
+  expect tab.screen() == before and figure(tab, letter) == written
+}
+
+test "Enter after a refused number leaves its reason" {
+  tab = open_tab("/")
+  pencil(tab, "E", "75")
+  tab.press("enter")
+  expect figure(tab, "E") == "?" and why_refused(tab) == "A temperature is from 10° to 70°."
+}
+
+test "Enter after the last number lets the water run, and the next puzzle is a Tab away" {
+  tab = open_tab("/")
+  finish(tab, "cottage-1")
+  tab.press("enter")
+  wait(5s)
+  expect tab.count(css(".spray")) == 4
+  tab.press("tab")
+  expect tab.is_focused("Next puzzle")
+}
 
 test "Shift+Enter leaves an inlet's number, ends a note, and turns no tap" {
   tab = open_tab("/")
