@@ -1,20 +1,8 @@
+// The buildings' tabs, the arrows and the Puzzle No. field.
 import test_tabs { css, open_tab, role }
-import ./tests/helpers/player { dial, figure, pencil, sign }
+import ./helpers/player { dial, figure, pencil, sign }
 
 with test_tabs
-
-test "a link opens its own puzzle" {
-  tab = open_tab("/?puzzle=tower-3")
-  expect sign(tab) == "Tower No. 3"
-  expect tab.texts(css(".metered .letter")) == ["V", "Y"]
-  expect tab.texts(css(".metered .figure")) == ["22°", "65°"]
-  expect tab.texts(css(".inlet .letter")).join("") == "ABCDEKP"
-}
-
-test "a link that names no puzzle opens the first" {
-  tab = open_tab(each("/", "/?puzzle=igloo-3", "/?puzzle=hotel-0"))
-  expect sign(tab) == "Cottage No. 1" and tab.address() == "/?puzzle=cottage-1"
-}
 
 test "the tabs, the arrows and the number choose a puzzle, and Back returns" {
   tab = open_tab("/")

@@ -1,6 +1,6 @@
+// What the browser keeps between visits.
 import test_tabs { open_tab, role }
-import ./tests/helpers/player { figure, pencil }
-import ./tests/helpers/saves { store_save }
+import ./helpers/player { figure, pencil }
 
 with test_tabs
 
@@ -12,17 +12,6 @@ test "the page and each building reopen where the player left off" {
   expect tab.address() == "/?puzzle=guesthouse-2"
   tab.click(role(:tab, "Cottage"))
   expect tab.address() == "/?puzzle=cottage-7"
-}
-
-test "the game can be played when what's saved is damaged" {
-  tab = open_tab("/")
-  misshapen = `{"sheets":{"cottage-1":{"marks":{"4":999}}}}`
-  too_hot = `{"sheets":{"cottage-1":{"marks":[[4,999]]}}}`
-  store_save(tab, each("soap", misshapen, too_hot))
-  tab.reload()
-  expect figure(tab, "E") == "?"
-  pencil(tab, "E", "30")
-  expect figure(tab, "E") == "30°"
 }
 
 test "the game can be played when nothing can be saved" {

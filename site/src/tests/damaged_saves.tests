@@ -1,13 +1,61 @@
-// Damage to one puzzle's saved marks costs no other puzzle anything.
+// Damage to one puzzle's saved marks costs no other puzzle anything, and the player is told of it.
 import json
-import test_tabs { open_blank_tab, open_tab, role, wait }
-import ./rules/building { Address }
-import ./rules/progress { Progress }
-import ./rules/sheet { Sheet }
-import ./tests/helpers/player { figure, pencil, pencil_marks }
-import ./tests/helpers/saves { open_with, saved_progress, set_aside, store_save }
+import test_tabs { css, open_blank_tab, open_tab, role, wait }
+import ../rules/building { Address }
+import ../rules/progress { Progress }
+import ../rules/sheet { Sheet }
+import ./helpers/notices { lost_save, notices }
+import ./helpers/player { figure, finish, pencil, pencil_marks }
+import ./helpers/saves { open_with, saved_progress, saved_text, set_aside, store_save }
 
 with test_tabs
+
+test "the game can be played when what's saved is damaged" {
+  tab = open_tab("/")
+  misshapen = `{"sheets":{"cottage-1":{"marks":{"4":999}}}}`
+  too_hot = `{"sheets":{"cottage-1":{"marks":[[4,999]]}}}`
+  store_save(tab, each("soap", misshapen, too_hot))
+  tab.reload()
+  expect figure(tab, "E") == "?"
+  pencil(tab, "E", "30")
+  expect figure(tab, "E") == "30°"
+}
+
+test "a save that has lost its last character is set aside, and the page says so" {
+  tab = open_tab("/")
+  expect notices(tab).is_empty()
+  finish(tab, "cottage-1")
+  damaged = saved_text(tab)[..saved_text(tab).size - 1]
+  store_save(tab, damaged, is_heard: false)
+  tab.visit("/")
+  expect tab.count(css(".unknown")) == 9 and set_aside(tab, ".unread") == damaged
+  expect notices(tab) == [lost_save]
+  pencil(tab, "E", "30")
+  expect figure(tab, "E") == "30°" and notices(tab) == [lost_save]
+  tab.click("Next number")
+  expect notices(tab).is_empty()
+  tab.reload()
+  expect notices(tab).is_empty()
+}
+
+const sound_save = `{"sheets":{"cottage-1":{"marks":[[4,30]]}}}`
+
+test "a sound save opens without a word" {
+  tab = open_with(sound_save)
+  expect figure(tab, "E") == "30°" and notices(tab).is_empty()
+}
+
+test "a save that's cut short anywhere, or has lost any one character, says so once" {
+  set_time_limit(120s)
+  (at, is_cut) = (each(0..sound_save.size), each(true, false))
+
+  // With a character gone from "cottage-1", it's still a sound save, under another name.
+  if not is_cut and 12 <= at < 21 { return }
+  tab = open_with(sound_save[..at] + if is_cut { "" } else { sound_save[at + 1..] })
+  expect figure(tab, "E") == "?" and notices(tab) == [lost_save]
+  tab.reload()
+  expect notices(tab).is_empty()
+}
 
 test "a damaged Cottage No. 2 costs Cottage No. 1 and the solved buildings nothing" {
   damaged = each(`{"marks":[[4,999]]}`, `"soap"`)
