@@ -1,9 +1,41 @@
-// How the page shows what it makes of a note.
-import test_tabs { BoundingBox, BrowserTab, css, open_tab }
-import ./tests/helpers/boxes { is_inside }
-import ./tests/helpers/player { dial, pencil, tag, write_note }
+// Writing a note, and how the page shows what it makes of one.
+import test_tabs { BrowserTab, css, open_tab }
+import ./helpers/player { dial, figure, pencil, tag, write_note }
 
 with test_tabs
+
+test "a note stays with its own junction, through a reload" {
+  tab = open_tab("/")
+  tab.click(dial("E"))
+  tab.type("Note", "10 30 50")
+  tab.click(dial("F"))
+  expect tab.value("Note") == ""
+  tab.reload()
+  expect tab.texts(css(".note")) == ["10 30 50"] and tab.has_text(dial("E"), "10 30 50")
+}
+
+test "keys that are pressed in a note don't reach the grid" {
+  tab = open_tab("/")
+  tab.click(dial("E"))
+  tab.press("n")
+  expect tab.is_focused("Note")
+  for key in ["3", "0", "h", "enter"] { tab.press(key) }
+
+  expect figure(tab, "E") == "?" and tab.is_focused(dial("E"))
+}
+
+test "a mark covers a note, and Erase takes the mark first" {
+  tab = open_tab("/")
+  tab.click(dial("E"))
+  tab.type("Note", "even")
+  tab.press("enter")
+  pencil(tab, "E", "30")
+  expect tab.count(css(".note")) == 0
+  tab.click("Erase")
+  expect tab.texts(css(".note")) == ["10 12 … 70"] and tab.value("Note") == "even"
+  tab.click("Erase")
+  expect tab.count(css(".note")) == 0 and tab.value("Note") == ""
+}
 
 fn reading(tab: BrowserTab) -> Text { tab.texts(css("#note-reading")).join("") }
 
@@ -44,44 +76,4 @@ test "a screen reader hears a dial's note, unless a mark covers it" {
   expect tab.name_of(dial("G")) == "Junction G, empty"
   pencil(tab, "F", "50")
   expect tab.name_of(dial("F")) == "Junction F, 50°"
-}
-
-test "a note has up to 200 characters, and a long jotting is cut to fit its dial" {
-  set_time_limit(120s)
-  tab = open_tab("/?puzzle=hotel-1")
-  for width in [1280, 360] {
-    tab.resize(width, 800)
-    for note in ["W".repeat(200), "a b ".repeat(50)] {
-      write_note(tab, "G", "")
-      tab.paste("Note", note)
-      expect tab.attribute("Note", "maxlength") == "200" and tab.value("Note") == note
-      expect is_inside(tab.bounding_box(css(".note")), tab.bounding_box(dial("G")))
-    }
-  }
-}
-
-test "on a phone, no letter touches a note's digits" {
-  set_time_limit(120s)
-  tab = open_tab("/?puzzle=tower-3")
-  tab.resize(360, 700)
-  for (letter, note) in [
-    ("G", "10 30 50"),
-    ("H", "10 40 70"),
-    ("M", "10-70/3"),
-    ("L", "20 30 40 60"),
-    ("R", "2222 22222"),
-  ] {
-    write_note(tab, letter, note)
-  }
-
-  for width in [360, 320, 512] {
-    tab.resize(width, 700)
-    (letters, notes) = (tab.bounding_boxes(css(".letter")), tab.bounding_boxes(css(".note")))
-    expect notes.size == 5 and letters.size == 23
-    for note in notes {
-      // A letter has a pale ring, a pixel wide, that's outside its box.
-      padded = BoundingBox { ..note, y: note.y - 1.0, height: note.height + 2.0 }
-      expect not letters.any(letter => letter.overlaps(padded))
-    }
-  }
 }

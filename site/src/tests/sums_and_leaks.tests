@@ -1,6 +1,7 @@
+// The sums that the selected dial is part of, and the junctions that don't add up.
 import test_tabs { css, open_tab }
-import ./rules/plumbing { name_of }
-import ./tests/helpers/player { dial, pencil, puzzle_named }
+import ../rules/plumbing { name_of }
+import ./helpers/player { dial, pencil, puzzle_named }
 
 with test_tabs
 
@@ -12,20 +13,6 @@ test "a node's sums are listed, with the numbers that are known so far" {
   expect tab.texts(css(".sum")) == ["E = (2×A + 70) ÷ 3", "F = (2×70 + C) ÷ 3", "J = (70 + F) ÷ 2"]
   tab.click(dial("F"))
   expect tab.texts(css(".sums small")) == ["Its average", "Feeds J"]
-}
-
-test "the pipes into the selected junction are lit" {
-  tab = open_tab("/")
-  tab.click(dial("F"))
-  expect tab.count(css(".glow")) == 2 and tab.count(css(".glow[d$='L270 232']")) == 2
-}
-
-test "the pipes out of a node take its color" {
-  tab = open_tab("/")
-  pencil(tab, "A", "10")
-  expect tab.count(css(".board .bore:not(.dry)")) == 2
-  expect tab.count(css(".bore[d^='M84 142'][stroke^='hsl(205 ']")) == 2
-  expect tab.count(css(".supply.shut")) == 1 and tab.count(css(".supply.hot.shut")) == 1
 }
 
 test "a junction leaks while its numbers don't add up" {

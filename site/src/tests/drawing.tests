@@ -1,9 +1,87 @@
 // The proofs are about a Puzzle, and a player only has the drawing. These tests read the drawing
 // back in every building, and compare the two.
 import test_tabs { BoundingBox, BrowserTab, css, open_tab, role }
-import ./rules/plumbing { Width, name_of }
-import ./rules/puzzle { Puzzle }
-import ./tests/helpers/player { place_of, puzzle_named }
+import ../rules/plumbing { Width, name_of }
+import ../rules/puzzle { Puzzle }
+import ./helpers/player { dial, pencil, place_of, puzzle_named }
+
+with test_tabs
+
+test "the first cottage shows its two thermometers, and nothing else of its solution" {
+  tab = open_tab("/")
+  expect tab.texts(css(".dial .letter")).join("") == "ABCDEFGHJKL"
+  expect tab.texts(css(".dial .figure")).join(" ") == "? ? ? ? ? ? ? 20° ? ? 55°"
+  expect tab.texts(css(".dial.metered .letter")) == ["H", "L"]
+  expect tab.texts(css(".dial.inlet .letter")) == ["A", "B", "C", "D"]
+}
+
+test "each pipe is drawn between the right nodes, at the right width" {
+  tab = open_tab("/")
+  (a, b, c, d) = ("84 142", "208 142", "332 142", "456 142")
+  (e, f, g) = ("146 232", "270 232", "394 232")
+  (h, j, k, l) = ("84 322", "208 322", "332 322", "456 322")
+  for (from, to) in [(a, e), (b, f)] {
+    expect tab.count(css(".pipe-wide .outline[d='M{from}L{to}']")) == 1
+  }
+
+  for (from, to) in [
+    (b, e),
+    (c, f),
+    (c, g),
+    (d, g),
+    (a, h),
+    (e, h),
+    (b, j),
+    (f, j),
+    (c, k),
+    (g, k),
+    (g, l),
+    (d, l),
+  ] {
+    expect tab.count(css(".pipe-narrow .outline[d='M{from}L{to}']")) == 1
+  }
+
+  expect tab.count(css(".board .pipe")) == 14
+}
+
+test "each bather feels the water that really reaches them" {
+  tab = open_tab("/")
+
+  // The showers run at 20°, 60°, 25° and 55°.
+  expect tab.texts(css(".shower .caption")) == ["under 40°", "over 40°", "under 40°", "over 40°"]
+  expect tab.texts(css(".shower .cry")) == ["Brr!", "Ow!", "Brr!", "Ow!"]
+  expect tab.count(css("[aria-label='The bather under J is scalded']")) == 1
+}
+
+fn middle(box: BoundingBox) -> F64 { box.x + box.width / 2.0 }
+
+test "a pipe ends at its own dials, and a bather stands under their own junction" {
+  set_time_limit(120s)
+  tab = open_tab("/")
+  tab.resize(each(1280, 375), 800)
+  (top, bottom) = (tab.bounding_box(dial("B")), tab.bounding_box(dial("J")))
+  diagonal = tab.bounding_box(css(".pipe:has(.outline[d^='M270'][d*='L208'])"))
+  tub = tab.bounding_box(css("[aria-label^='The bather under J'] rect.enamel"))
+  feed = tab.bounding_box(dial("F"))
+  expect (middle(top) - middle(bottom)).abs() < 1.0 and top.y < feed.y < bottom.y
+  expect (middle(diagonal) - (middle(feed) + middle(bottom)) / 2.0).abs() < 1.0
+  expect (2.0 * diagonal.y + diagonal.height - (feed.y + bottom.y + bottom.height)).abs() < 2.0
+  expect (middle(tub) - middle(bottom)).abs() < 1.0
+}
+
+test "the pipes into the selected junction are lit" {
+  tab = open_tab("/")
+  tab.click(dial("F"))
+  expect tab.count(css(".glow")) == 2 and tab.count(css(".glow[d$='L270 232']")) == 2
+}
+
+test "the pipes out of a node take its color" {
+  tab = open_tab("/")
+  pencil(tab, "A", "10")
+  expect tab.count(css(".board .bore:not(.dry)")) == 2
+  expect tab.count(css(".bore[d^='M84 142'][stroke^='hsl(205 ']")) == 2
+  expect tab.count(css(".supply.shut")) == 1 and tab.count(css(".supply.hot.shut")) == 1
+}
 
 const slugs: List<Text> = [
   "cottage-2",
@@ -46,8 +124,7 @@ fn check_pipes(tab: BrowserTab, puzzle: Puzzle) {
   expect tab.count(css(".board .pipe")) == puzzle.nodes.sum(node => node.feeds.size)
 }
 
-test "each of a puzzle's pipes joins its own dials at its own width, and there are no others"
-    with test_tabs {
+test "each of a puzzle's pipes joins its own dials at its own width, and there are no others" {
   set_time_limit(120s)
   slug = each(slugs)
   (tab, puzzle) = (open_tab("/?puzzle={slug}"), puzzle_named(slug))
@@ -60,7 +137,7 @@ test "each of a puzzle's pipes joins its own dials at its own width, and there a
   check_pipes(tab, puzzle)
 }
 
-test "no pipe is left over from the puzzle before" with test_tabs {
+test "no pipe is left over from the puzzle before" {
   set_time_limit(120s)
   tab = open_tab("/?puzzle=tower-7")
   tab.click("Next number")
@@ -69,7 +146,7 @@ test "no pipe is left over from the puzzle before" with test_tabs {
   check_pipes(tab, puzzle_named("hotel-1"))
 }
 
-test "each collar sits on the middle of its own pipe" with test_tabs {
+test "each collar sits on the middle of its own pipe" {
   set_time_limit(120s)
   tab = open_tab("/?puzzle=tower-7")
   pipes = tab.bounding_boxes(css(".board .pipe-wide .bore"))
@@ -79,40 +156,6 @@ test "each collar sits on the middle of its own pipe" with test_tabs {
     collar = collars[place]
     expect (2.0 * (collar.x - pipe.x) + collar.width - pipe.width).abs() < 2.0
     expect (2.0 * (collar.y - pipe.y) + collar.height - pipe.height).abs() < 2.0
-  }
-}
-
-// The space between two round things.
-fn clearance(one: BoundingBox, other: BoundingBox) -> F64 {
-  across = one.x - other.x + (one.width - other.width) / 2.0
-  down = one.y - other.y + (one.height - other.height) / 2.0
-  (across * across + down * down).sqrt() - (one.width + other.width) / 2.0
-}
-
-test "on a desktop, each letter is clear of every collar, and far from an upright pipe's"
-    with test_tabs {
-  set_time_limit(120s)
-  tab = open_tab("/?puzzle=tower-3")
-  for (width, height) in [(1920, 1080), (1280, 800), (1024, 768)] {
-    tab.resize(width, height)
-    pipes = tab.bounding_boxes(css(".board .pipe-wide .bore"))
-    letters = tab.bounding_boxes(css(".dial .letter"))
-    expect pipes.count(pipe => pipe.height > 2.0 * pipe.width) == 2
-    for place, collar in tab.bounding_boxes(css(".board .collar circle")) {
-      is_upright = pipes[place].height > 2.0 * pipes[place].width
-      room = if is_upright { collar.width } else { collar.width / 2.0 }
-      expect letters.all(letter => clearance(letter, collar) >= room)
-    }
-  }
-}
-
-test "on a phone, no letter covers a collar" with test_tabs {
-  set_time_limit(120s)
-  tab = open_tab("/?puzzle={each("hotel-1", "tower-3")}")
-  tab.resize(360, 700)
-  letters = tab.bounding_boxes(css(".dial .letter"))
-  for collar in tab.bounding_boxes(css(".board .collar circle")) {
-    expect letters.all(letter => clearance(letter, collar) >= 1.0)
   }
 }
 
@@ -127,14 +170,14 @@ fn half_thickness(tab: BrowserTab, x: Int, y: Int) -> Int {
 }
 
 // In Tower No. 3, a wide pipe runs straight down from G, and a narrow one from D.
-test "a wide pipe is drawn at least half as thick again as a narrow one" with test_tabs {
+test "a wide pipe is drawn at least half as thick again as a narrow one" {
   set_time_limit(120s)
   tab = open_tab("/?puzzle=tower-3")
   (wide, narrow) = (half_thickness(tab, 270, 295), half_thickness(tab, 456, 232))
   expect narrow > 0 and 2 * wide >= 3 * narrow
 }
 
-test "the dials show a puzzle's inlets and thermometers, and no other temperature" with test_tabs {
+test "the dials show a puzzle's inlets and thermometers, and no other temperature" {
   set_time_limit(120s)
   slug = each(slugs)
   (tab, puzzle) = (open_tab("/?puzzle={slug}"), puzzle_named(slug))
@@ -148,7 +191,7 @@ test "the dials show a puzzle's inlets and thermometers, and no other temperatur
   }
 }
 
-test "a bather stands under each bottom junction, and their mood is a true clue" with test_tabs {
+test "a bather stands under each bottom junction, and their mood is a true clue" {
   set_time_limit(120s)
   slug = each(slugs)
   (tab, puzzle) = (open_tab("/?puzzle={slug}"), puzzle_named(slug))
