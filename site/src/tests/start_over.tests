@@ -1,7 +1,7 @@
 // Start over rubs out nothing until the player agrees, and then only in the puzzle that it named.
 import test_tabs { BrowserTab, css, open_tab, role, wait }
-import ./tests/helpers/player { dial, figure, finish, pencil, pick, start_over }
-import ./tests/helpers/saves { saved_progress }
+import ./helpers/player { dial, figure, finish, pencil, pick, start_over }
+import ./helpers/saves { saved_progress }
 
 with test_tabs
 

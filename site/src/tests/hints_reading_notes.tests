@@ -1,7 +1,7 @@
 // What hints make of the player's notes.
 import test_tabs { BrowserTab, css, open_tab }
-import ./tests/helpers/player { figure, nearly_finish, open_hard_tower, pick, tag, write_note }
-import ./tests/helpers/saves { open_with }
+import ./helpers/player { figure, nearly_finish, open_hard_tower, pick, tag, write_note }
+import ./helpers/saves { open_with }
 
 with test_tabs
 

@@ -1,7 +1,7 @@
 // A hint that the player has just asked for is on the screen.
 import test_tabs { BrowserTab, css }
-import ./tests/helpers/boxes { is_on_screen, open_sized }
-import ./tests/helpers/player { open_hard_tower, pencil, write_note }
+import ./helpers/boxes { is_on_screen, open_sized }
+import ./helpers/player { open_hard_tower, pencil, write_note }
 
 with test_tabs
 

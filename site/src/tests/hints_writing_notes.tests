@@ -1,8 +1,8 @@
 // "Note these down" writes what a hint has found into the notes.
 import json
 import test_tabs { BrowserTab, css, open_tab }
-import ./tests/helpers/player { figure, open_hard_tower, pick, tag, write_note }
-import ./tests/helpers/saves { saved_progress, store_save }
+import ./helpers/player { figure, open_hard_tower, pick, tag, write_note }
+import ./helpers/saves { saved_progress, store_save }
 
 with test_tabs
 

@@ -1,10 +1,8 @@
-// Trying the taps of a finished building. player.tests has the pipes of Cottage No. 1.
+// Trying the taps of a finished building. helpers/player.tests has the pipes of Cottage No. 1.
 import test_tabs { BrowserTab, css, open_blank_tab, open_tab, wait }
-import ./tests/helpers/player {
-  dial, figure, finish, nearly_finish, pencil, place_of, puzzle_named,
-}
-import ./tests/helpers/saves { saved_text }
-import ./views/layout
+import ../views/layout
+import ./helpers/player { dial, figure, finish, nearly_finish, pencil, place_of, puzzle_named }
+import ./helpers/saves { saved_text }
 
 with test_tabs
 

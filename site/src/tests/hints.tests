@@ -1,9 +1,8 @@
+// What a hint says and shows, and when it closes.
 import test_tabs { BrowserTab, css, open_tab, role }
-import ./rules/algebra { node_named }
-import ./rules/reader { Reader, Words, read_shorthand }
-import ./tests/helpers/player {
-  dial, figure, open_hard_tower, pencil, place_of, puzzle_named, take_hint,
-}
+import ../rules/algebra { node_named }
+import ../rules/reader { Reader, Words, read_shorthand }
+import ./helpers/player { dial, figure, open_hard_tower, pencil, place_of, puzzle_named, take_hint }
 
 with test_tabs
 

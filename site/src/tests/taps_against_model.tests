@@ -1,12 +1,12 @@
 // Whatever is done to a finished building's taps, against a model of its water.
 import json
 import test_tabs { BrowserTab, css, open_tab, wait }
-import ./rules/progress { Progress }
-import ./rules/puzzle { Puzzle }
-import ./rules/sheet { Sheet }
-import ./rules/water_model { run_water }
-import ./tests/helpers/player { puzzle_named }
-import ./tests/helpers/saves { saved_text, store_save }
+import ../rules/progress { Progress }
+import ../rules/puzzle { Puzzle }
+import ../rules/sheet { Sheet }
+import ../rules/water_model { run_water }
+import ./helpers/player { puzzle_named }
+import ./helpers/saves { saved_text, store_save }
 
 with test_tabs
 
