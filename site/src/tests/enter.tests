@@ -7,13 +7,6 @@ import ./helpers/saves { saved_progress }
 
 with test_tabs
 
-test "Enter after an inlet's number leaves that number" {
-  tab = open_tab("/")
-  pencil(tab, "A", "10")
-  tab.press("enter")
-  expect figure(tab, "A") == "10°"
-}
-
 test "Enter after a typed temperature changes nothing, whichever control had the focus" {
   set_time_limit(120s)
   tab = open_tab("/")

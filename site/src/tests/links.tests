@@ -6,17 +6,17 @@ import ./helpers/player { sign }
 
 with test_tabs
 
+test "with no link, a first visit opens Cottage No. 1" {
+  tab = open_tab("/")
+  expect sign(tab) == "Cottage No. 1" and tab.address() == "/?puzzle=cottage-1"
+}
+
 test "a link opens its own puzzle" {
   tab = open_tab("/?puzzle=tower-3")
   expect sign(tab) == "Tower No. 3"
   expect tab.texts(css(".metered .letter")) == ["V", "Y"]
   expect tab.texts(css(".metered .figure")) == ["22°", "65°"]
   expect tab.texts(css(".inlet .letter")).join("") == "ABCDEKP"
-}
-
-test "a link that names no puzzle opens the first" {
-  tab = open_tab(each("/", "/?puzzle=igloo-3", "/?puzzle=hotel-0"))
-  expect sign(tab) == "Cottage No. 1" and tab.address() == "/?puzzle=cottage-1"
 }
 
 test "capitals in a link don't matter, and a link to no puzzle says what opened" {
@@ -59,6 +59,8 @@ test "any link opens the puzzle that it names, or else says which one it opened"
 }
 
 test "a link whose puzzle is cut short or garbled says so" {
-  tab = open_tab("/?puzzle={each("", "tower", "tower-", "-5", "tower-5.", "%FF")}")
+  slug = each("", "tower", "tower-", "-5", "tower-5.", "%FF", "igloo-3", "hotel-0")
+  tab = open_tab("/?puzzle={slug}")
   expect notices(tab) == [bad_link("Cottage No. 1")]
+  expect sign(tab) == "Cottage No. 1" and tab.address() == "/?puzzle=cottage-1"
 }
