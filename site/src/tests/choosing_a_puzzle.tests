@@ -1,6 +1,6 @@
 // The buildings' tabs, the arrows and the Puzzle No. field.
 import test_tabs { css, open_tab, role }
-import ./helpers/player { dial, figure, pencil, sign }
+import ./helpers/player { dial, figure, finish, pencil, sign }
 
 with test_tabs
 
@@ -17,6 +17,14 @@ test "the tabs, the arrows and the number choose a puzzle, and Back returns" {
   tab.back()
   tab.back()
   expect sign(tab) == "Hotel No. 2" and tab.value("Puzzle No.") == "2"
+}
+
+test "there's no number after the last, but its next puzzle is the first" {
+  tab = open_tab("/?puzzle=cottage-9999")
+  expect tab.is_disabled("Next number")
+  finish(tab, "cottage-9999")
+  tab.click("Next puzzle")
+  expect sign(tab) == "Cottage No. 1" and tab.is_focused(dial("H"))
 }
 
 test "a number that isn't a puzzle's changes nothing, and isn't written on the grid" {

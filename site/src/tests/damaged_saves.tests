@@ -5,7 +5,7 @@ import ../rules/building { Address }
 import ../rules/progress { Progress }
 import ../rules/sheet { Sheet }
 import ./helpers/notices { lost_save, notices }
-import ./helpers/player { figure, finish, pencil, pencil_marks }
+import ./helpers/player { figure, finish, pencil, pencil_marks, tag }
 import ./helpers/saves { open_with, saved_progress, saved_text, set_aside, store_save }
 
 with test_tabs
@@ -55,6 +55,15 @@ test "a save that's cut short anywhere, or has lost any one character, says so o
   expect figure(tab, "E") == "?" and notices(tab) == [lost_save]
   tab.reload()
   expect notices(tab).is_empty()
+}
+
+test "a misspelled field is skipped, and the page says so once and keeps the text" {
+  text = `{"sheets":{"cottage-1":{"marks":[[4,30]],"ntes":[[5,"50"]]}}}`
+  tab = open_with(text)
+  expect figure(tab, "E") == "30°" and tag(tab, "F") == "" and notices(tab) == [lost_save]
+  expect set_aside(tab, ".replaced") == text and set_aside(tab, ".unread") is none
+  tab.reload()
+  expect figure(tab, "E") == "30°" and notices(tab).is_empty()
 }
 
 test "a damaged Cottage No. 2 costs Cottage No. 1 and the solved buildings nothing" {

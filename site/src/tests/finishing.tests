@@ -1,6 +1,6 @@
 // A finished grid turns the water on, and is counted as solved.
 import test_tabs { css, open_tab, wait }
-import ./helpers/player { dial, figure, nearly_finish, pencil }
+import ./helpers/player { dial, figure, finish, nearly_finish, pencil, pencil_marks }
 
 with test_tabs
 
@@ -49,4 +49,18 @@ test "a building that's played again is counted once" {
     tab.click("Play this one again")
     expect figure(tab, "K") == "?" and tab.count(css(".current, .spray")) == 0
   }
+}
+
+test "a building stays counted when Undo takes its last number back" {
+  tab = open_tab("/")
+  pencil_marks(tab, "A10 B70 C10 D70 E30 F50 G40 J60 K25")
+  wait(5s)
+  expect tab.is_visible("The water's on!")
+  tab.press("ctrl+z")
+  expect figure(tab, "K") == "?" and not tab.is_visible("The water's on!")
+  expect tab.count(css(".current, .spray")) == 0
+  tab.reload()
+  tab.click("Next number")
+  finish(tab, "cottage-2")
+  expect tab.is_visible("You've plumbed 2 buildings.")
 }

@@ -73,6 +73,19 @@ test "a hint closes when the grid or the puzzle changes" {
   expect tab.count(css(".advice, .finding")) == 0
 }
 
+test "Escape drops half a number first, and only then closes the hint" {
+  set_time_limit(120s)
+  tab = open_tab("/")
+  tab.click("Hint")
+  tab.click("Show me how")
+  pencil(tab, "E", "3")
+  expect figure(tab, "E") == "3_"
+  tab.press("escape")
+  expect figure(tab, "E") == "?" and tab.is_visible("An inlet is 10° or 70°, so A runs cold.")
+  tab.press("escape")
+  expect tab.count(css(".advice")) == 0 and tab.is_focused(dial("E"))
+}
+
 test "hints alone turn the water on in every building" {
   set_time_limit(120s)
   tab = open_tab("/?puzzle={each("cottage", "guesthouse", "hotel", "tower")}-2")

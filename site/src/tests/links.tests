@@ -32,6 +32,12 @@ test "capitals in a link don't matter, and a link to no puzzle says what opened"
   expect notices(tab).is_empty()
 }
 
+test "another spelling of a puzzle opens it without a word, and becomes the usual one" {
+  tab = open_tab("/?puzzle=HOTEL-012")
+  expect sign(tab) == "Hotel No. 12" and tab.address() == "/?puzzle=hotel-12"
+  expect notices(tab).is_empty()
+}
+
 type Numeral = Int where -1 <= it <= 10_001
 type Capitals = List<Bool> where it.size <= 10
 

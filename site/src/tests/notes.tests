@@ -1,6 +1,7 @@
 // Writing a note, and how the page shows what it makes of one.
 import test_tabs { BrowserTab, css, open_tab }
 import ./helpers/player { dial, figure, pencil, tag, write_note }
+import ./helpers/saves { saved_text }
 
 with test_tabs
 
@@ -65,6 +66,16 @@ test "a jotting shows as it was typed, and hints don't read it" {
     expect tab.texts(css(".advice h2")) == ["You can work out A"]
     tab.click("Close the hint")
   }
+}
+
+test "a note of just spaces and commas is a jotting, and erasing it leaves nothing in the save" {
+  tab = open_tab("/")
+  write_note(tab, "E", " , ")
+  expect tab.value("Note") == " , " and reading(tab) == "Hints won't read this note."
+  expect tab.is_enabled("Start over")
+  tab.click("Erase")
+  expect tab.is_disabled("Start over")
+  expect saved_text(tab) == `{"sheets":{},"solved":[],"visits":["cottage-1"]}`
 }
 
 test "a screen reader hears a dial's note, unless a mark covers it" {

@@ -2,7 +2,7 @@
 import json
 import test_tabs { open_tab, wait }
 import ./helpers/deeds { Deed, perform }
-import ./helpers/player { figure, pencil }
+import ./helpers/player { figure, nearly_finish, pencil, pick }
 import ./helpers/saves { saved_progress, saved_sheet, store_save }
 
 with test_tabs
@@ -47,4 +47,16 @@ test "a mark and a note that this tab never heard of outlast any change that it 
   // Starting over is meant to clear the sheet, but Undo has to bring all of it back.
   if deed == :start_over { tab.click("Undo") }
   expect saved_sheet(tab).marks.get(1) == 70 and saved_sheet(tab).notes.get(6) == "10 40 70"
+}
+
+test "a grid that another tab has finished takes no mark from this one, but does take its note" {
+  tab = open_tab("/")
+  nearly_finish(tab)
+  pick(tab, "K")
+  var theirs = saved_progress(tab)
+  theirs.sheets["cottage-1"].marks[9] = 25
+  store_save(tab, json.encode(theirs), is_heard: false)
+  is_note = each(true, false)
+  if is_note { tab.type("Note", "odd") } else { pencil(tab, "K", "31") }
+  expect figure(tab, "K") == "25°" and saved_sheet(tab).notes.has(9) == is_note
 }

@@ -1,6 +1,8 @@
 // What the browser keeps between visits.
 import test_tabs { open_tab, role }
-import ./helpers/player { figure, pencil }
+import ./helpers/notices { notices }
+import ./helpers/player { figure, pencil, sign, tag }
+import ./helpers/saves { open_with }
 
 with test_tabs
 
@@ -12,6 +14,15 @@ test "the page and each building reopen where the player left off" {
   expect tab.address() == "/?puzzle=guesthouse-2"
   tab.click(role(:tab, "Cottage"))
   expect tab.address() == "/?puzzle=cottage-7"
+}
+
+test "a save opens with its marks, its notes and its last visits" {
+  sheets = `{"cottage-1":{"marks":[[4,30]],"notes":[[5,"10-70/20"]]}}`
+  tab = open_with(`{"sheets":` + sheets + `,"solved":["hotel-1"],"visits":["tower-3","cottage-1"]}`)
+  expect sign(tab) == "Cottage No. 1" and notices(tab).is_empty()
+  expect figure(tab, "E") == "30°" and tag(tab, "F") == "10 30 50 70"
+  tab.click(role(:tab, "Tower"))
+  expect sign(tab) == "Tower No. 3"
 }
 
 test "the game can be played when nothing can be saved" {

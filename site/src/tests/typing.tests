@@ -1,5 +1,5 @@
 // Writing a temperature. A refused number writes nothing, and has no effect on the next.
-import test_tabs { open_tab }
+import test_tabs { css, open_tab }
 import ./helpers/player { dial, figure, pencil, pick, why_refused }
 
 with test_tabs
@@ -63,6 +63,20 @@ test "an inlet is set by its buttons, by its keys, or by pressing it again" {
   expect figure(tab, "B") == "70°"
   tab.press("c")
   expect figure(tab, "B") == "10°"
+}
+
+test "C and H write on a junction too, and N does nothing where there can't be a note" {
+  tab = open_tab("/")
+  pencil(tab, "E", "c")
+  expect figure(tab, "E") == "10°"
+  tab.press("h")
+  expect figure(tab, "E") == "70°"
+  tab.press("n")
+  expect tab.count(css("#note")) == 0 and tab.is_focused(dial("E"))
+  tab.press("ctrl+z")
+  expect figure(tab, "E") == "10°"
+  pencil(tab, "A", "n")
+  expect figure(tab, "A") == "?" and tab.is_focused(dial("A"))
 }
 
 test "85 is refused whole, and the 35 that corrects it is written" {

@@ -167,6 +167,26 @@ fn notes_on_e_and_f(tab: BrowserTab) -> List<Text> {
   shown
 }
 
+test "a run of typing in a note ends when the field is left, and at an Undo" {
+  set_time_limit(120s)
+  tab = open_in_chromium()
+  type_note(tab, "E", "30")
+  tab.press("enter")
+  tab.click("Note")
+  for key in ["end", "space", "4", "0"] { tab.press(key) }
+
+  expect tab.value("Note") == "30 40"
+  tab.press("ctrl+z")
+  expect tab.value("Note") == "30"
+  for key in ["space", "5", "0"] { tab.press(key) }
+
+  expect tab.value("Note") == "30 50" and tab.is_disabled("Redo")
+  tab.press("ctrl+z")
+  expect tab.value("Note") == "30"
+  tab.press("ctrl+z")
+  expect tab.value("Note") == "" and tab.is_focused("Note") and tab.is_disabled("Undo")
+}
+
 test "Ctrl+Z in another junction's Note field brings a deleted note back to its own" {
   set_time_limit(120s)
   tab = open_in_chromium()
