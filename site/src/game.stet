@@ -1,15 +1,13 @@
 // The puzzle that's open, and what the player has done to it.
-import json
 import router
-import storage
 import extra/undo
 import widgets/dialog
 import ./rules/building { Address, Building, parse_address }
 import ./rules/generator { puzzle_at }
 import ./rules/hint { Step }
 import ./rules/plumbing { Temperature, cold, hot }
-import ./rules/progress { Progress }
 import ./rules/sheet { Sheet }
+import ./save
 
 pub table Refusal | message: Str {
   metered         | "A thermometer's reading can't be changed."
@@ -20,26 +18,22 @@ pub table Refusal | message: Str {
 // Why the page didn't open with what the player came for.
 pub type Notice = bad_link | damaged_save
 
-const save_key = "shower-pipes"
-
 pub var history = undo.History<Sheet>.new()
 var last_saved = Sheet {}
 
-live saved = storage.slot(save_key, Progress {}, on.outside_change: drop_stale_history())
 live link = router.query("puzzle")
 live linked = parse_address(@link?.lower_ascii() else "")
 
-pub var address = @linked else (@saved.found else salvaged()).last_visit()
-pub var notices: List<Notice> = if is_save_damaged() { [:damaged_save] } else { [] }
+pub var address = @linked else save.last_visit()
+pub var notices: List<Notice> = if save.is_damaged() { [:damaged_save] } else { [] }
 
-pub live work = @saved.value.sheet_at(@address)
+pub live work = save.sheet_at(@address)
 pub live is_untouched = @work == Sheet {}
 pub live puzzle = puzzle_at(@address)
 pub live grid = @work.grid(@puzzle)
 pub live shortlists = @work.shortlists(@grid)
 pub live verdicts = List.filled_by(@grid.size, at => sheet.verdict_at(@puzzle.nodes, @grid, at))
 pub live is_finished = sheet.is_finished(@puzzle, @grid)
-pub live solved_count = @saved.value.solved.size
 
 // A puzzle that was already finished when it opened has no history.
 pub live has_just_finished = @is_finished and @history.can_undo()
@@ -62,7 +56,7 @@ pub fn visit(to: Address) {
   router.step("?puzzle={to.slug()}")
 }
 
-pub fn visit_building(kind: Building) { visit(@saved.value.last_visit_to(kind)) }
+pub fn visit_building(kind: Building) { visit(save.last_visit_to(kind)) }
 
 // The address bar always names the open puzzle, so that it can be shared, and Back and Forward
 // work.
@@ -81,9 +75,7 @@ task follow_address_bar {
 task remember_visit {
   restart on @address
 
-  here = @address
-  catch_up()
-  @saved.change(it => it.record_visit(here))
+  save.record_visit(@address)
 }
 
 fn open(to: Address) {
@@ -173,7 +165,7 @@ pub fn jot(note: Str) {
   if note.is_empty() { _ = next.notes.swap_remove(@selected) } else { next.notes[@selected] = note }
   if next == @work { return }
 
-  if @is_jotting { save(next) } else { record(next) }
+  if @is_jotting { keep(next) } else { record(next) }
   @is_jotting = true
 }
 
@@ -214,47 +206,29 @@ fn record(next: Sheet) {
   before = newest_work()
   if next == before { return }
   @history.record(before)
-  save(next)
+  keep(next)
 }
 
 pub fn step_back() {
   var next = newest_work()
-  if @history.undo(edit next) { save(next) }
+  if @history.undo(edit next) { keep(next) }
 }
 
 pub fn step_forward() {
   var next = newest_work()
-  if @history.redo(edit next) { save(next) }
+  if @history.redo(edit next) { keep(next) }
 }
 
 fn newest_work() -> Sheet {
-  catch_up()
+  save.catch_up()
+  drop_stale_history()
   @work
 }
 
-// A tab that was frozen hasn't heard what other tabs saved, so each change starts by catching up.
-fn catch_up() {
-  @saved.read_again()
+task follow_other_tabs {
+  restart on @work
 
-  // The slot reads none of a damaged save, and sets it aside when it's replaced. After a failed
-  // save the damaged one is still there, but is older than this tab's marks.
-  if @saved.is_unreadable and not @saved.has_failed {
-    @saved.set(salvaged())
-    drop_stale_history()
-  }
-}
-
-// This asks more than the slot does, which skips a misspelled name and so loses what's under it.
-fn is_save_damaged() -> Bool {
-  text = Storage.get(:local, save_key) else return false
-  _ = json.decode_saved<Progress>(text) catch _ { return true }
-  false
-}
-
-fn salvaged() -> Progress {
-  var known = @saved.value
-  if Storage.get(:local, save_key) is some(text) { known.salvage(text) }
-  known
+  drop_stale_history()
 }
 
 // Once another tab has changed this sheet, Undo could erase that tab's work.
@@ -264,10 +238,9 @@ fn drop_stale_history() {
   @is_jotting = false
 }
 
-fn save(next: Sheet) {
-  here = @address
+fn keep(next: Sheet) {
   @last_saved = next
-  @saved.change(it => it.keep(here, next))
+  save.keep_sheet(@address, next)
   stop_typing()
-  if @is_finished { @saved.change(it => _ = it.solved.add(here.slug())) }
+  if @is_finished { save.count_as_solved(@address) }
 }

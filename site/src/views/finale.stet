@@ -1,6 +1,7 @@
 import icons { Icon }
 import ../game
 import ../rules/plumbing { name_of }
+import ../save
 import ../taps
 
 pub view Finale() {
@@ -30,7 +31,7 @@ pub view Finale() {
         }
       </p>
     }
-    <p class="muted">"You've plumbed {game.solved_count.with_noun("building", "buildings")}."</p>
+    <p class="muted">"You've plumbed {save.solved_count.with_noun("building", "buildings")}."</p>
     <div class="row">
       <button id="next-puzzle" class="primary" on.click={next_puzzle()}>
         "Next puzzle"<Icon name={icons.arrow_right}/>
