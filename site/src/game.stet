@@ -1,7 +1,7 @@
 // The puzzle that's open, and what the player has done to it.
 import router
-import extra/undo
 import widgets/dialog
+import ./edits
 import ./rules/building { Address, Building, parse_address }
 import ./rules/generator { puzzle_at }
 import ./rules/hint { Step }
@@ -18,9 +18,6 @@ pub table Refusal | message: Str {
 // Why the page didn't open with what the player came for.
 pub type Notice = bad_link | damaged_save
 
-pub var history = undo.History<Sheet>.new()
-var last_saved = Sheet {}
-
 live link = router.query("puzzle")
 live linked = parse_address(@link?.lower_ascii() else "")
 
@@ -36,7 +33,7 @@ pub live verdicts = List.filled_by(@grid.size, at => sheet.verdict_at(@puzzle.no
 pub live is_finished = sheet.is_finished(@puzzle, @grid)
 
 // A puzzle that was already finished when it opened has no history.
-pub live has_just_finished = @is_finished and @history.can_undo()
+pub live has_just_finished = @is_finished and edits.can_undo
 
 // Until the player chooses a node, the first thermometer is selected, since that's where to start.
 var chosen: Int? = none
@@ -48,7 +45,6 @@ pub live can_jot = not @is_on_inlet and @grid[@selected] is none
 // Digits go in pairs, so the first waits here for the second, even if it's already refused.
 pub var tens: Int? = none
 pub var refusal: Refusal? = none
-var is_jotting = false
 
 pub fn visit(to: Address) {
   if to == @address { return }
@@ -81,7 +77,7 @@ task remember_visit {
 fn open(to: Address) {
   start_over.stop()  // Its question was about the puzzle that's being left.
   @address = to
-  @history.clear()
+  edits.forget_history()
   @chosen = none
   @notices.clear()
   stop_typing()
@@ -104,10 +100,15 @@ pub fn pick(at: Int) {
 
 pub fn focus_dial() { Window.focus("dial-{@selected}") }
 
+// The player has moved on from the number or the note that they were typing.
 pub fn stop_typing() {
+  drop_number()
+  edits.end_run()
+}
+
+pub fn drop_number() {
   @tens = none
   @refusal = none
-  @is_jotting = false
 }
 
 pub fn type_digit(digit: Int) {
@@ -121,7 +122,7 @@ pub fn type_digit(digit: Int) {
 pub fn write(number: Int) {
   @tens = none
   @refusal = refusal_of(number)
-  if @refusal is none { change(it => it.marks[@selected] = number) }
+  if @refusal is none { edits.change(it => it.marks[@selected] = number) }
 }
 
 fn refusal_of(number: Int) -> Refusal? {
@@ -137,7 +138,7 @@ pub fn erase() {
   if @tens is not none { return stop_typing() }
 
   if @work.marks.has(@selected) {
-    change(it => _ = it.marks.swap_remove(@selected))
+    edits.change(it => _ = it.marks.swap_remove(@selected))
   } else {
     erase_note()
   }
@@ -145,7 +146,7 @@ pub fn erase() {
   stop_typing()
 }
 
-pub fn erase_note() { change(it => _ = it.notes.swap_remove(@selected)) }
+pub fn erase_note() { edits.change(it => _ = it.notes.swap_remove(@selected)) }
 
 // A press on an inlet that's already selected turns it from empty to cold, to hot and back.
 pub fn press(at: Int) {
@@ -159,17 +160,13 @@ pub fn press(at: Int) {
   }
 }
 
-// A run of typing in one note is undone as a whole.
 pub fn jot(note: Str) {
-  var next = newest_work()
-  if note.is_empty() { _ = next.notes.swap_remove(@selected) } else { next.notes[@selected] = note }
-  if next == @work { return }
-
-  if @is_jotting { keep(next) } else { record(next) }
-  @is_jotting = true
+  edits.change(kind: :typing_a_note, it => {
+    if note.is_empty() { _ = it.notes.swap_remove(@selected) } else { it.notes[@selected] = note }
+  })
 }
 
-pub fn note_down(steps: [Step]) { change(it => it.note_down(@puzzle.nodes, steps)) }
+pub fn note_down(steps: [Step]) { edits.change(it => it.note_down(@puzzle.nodes, steps)) }
 
 pub action start_over() {
   skip if running
@@ -186,61 +183,9 @@ pub action start_over() {
 }
 
 fn rub_out() {
-  record(Sheet {})
+  edits.change(it => it = Sheet {}, kind: :clearing)
   focus_dial()
 }
 
 // This doesn't ask, since the puzzle stays counted as solved.
-pub fn play_again() { record(Sheet {}) }
-
-// A finished grid is locked, so that a stray key can't turn the water off.
-fn change(make_change: fn(edit Sheet)) {
-  var next = newest_work()
-  if @is_finished { return }
-  make_change(edit next)
-  record(next)
-}
-
-// Saves a sheet as one step that can be undone.
-fn record(next: Sheet) {
-  before = newest_work()
-  if next == before { return }
-  @history.record(before)
-  keep(next)
-}
-
-pub fn step_back() {
-  var next = newest_work()
-  if @history.undo(edit next) { keep(next) }
-}
-
-pub fn step_forward() {
-  var next = newest_work()
-  if @history.redo(edit next) { keep(next) }
-}
-
-fn newest_work() -> Sheet {
-  save.catch_up()
-  drop_stale_history()
-  @work
-}
-
-task follow_other_tabs {
-  restart on @work
-
-  drop_stale_history()
-}
-
-// Once another tab has changed this sheet, Undo could erase that tab's work.
-fn drop_stale_history() {
-  if @work == @last_saved { return }
-  @history.clear()
-  @is_jotting = false
-}
-
-fn keep(next: Sheet) {
-  @last_saved = next
-  save.keep_sheet(@address, next)
-  stop_typing()
-  if @is_finished { save.count_as_solved(@address) }
-}
+pub fn play_again() { edits.change(it => it = Sheet {}, kind: :clearing) }

@@ -1,6 +1,7 @@
 import browser
 import widgets/shortcuts { Command }
 import ./coach
+import ./edits
 import ./game
 import ./rules/cursor { Direction }
 import ./rules/plumbing { cold, hot }
@@ -67,8 +68,8 @@ fn obey(order: Order) {
     }
     :note => if game.can_jot { Window.focus("note") }
     :hint => coach.ask()
-    :undo => game.step_back()
-    :redo => game.step_forward()
+    :undo => edits.undo()
+    :redo => edits.redo()
   }
 }
 

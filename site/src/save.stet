@@ -14,6 +14,7 @@ pub fn sheet_at(address: Address) -> Sheet { @slot.value.sheet_at(address) }
 
 pub fn last_visit_to(kind: Building) -> Address { @slot.value.last_visit_to(kind) }
 
+// This is for edits.stet alone, since it goes round Undo. Anything else calls `edits.change`.
 pub fn keep_sheet(address: Address, work: Sheet) { @slot.change(it => it.keep(address, work)) }
 
 pub fn count_as_solved(address: Address) { @slot.change(it => _ = it.solved.add(address.slug())) }

@@ -1,5 +1,6 @@
 import icons { Icon }
 import ../coach
+import ../edits
 import ../game
 
 pub view Toolbar() {
@@ -8,8 +9,8 @@ pub view Toolbar() {
       class="ghost icon"
       aria-label="Undo"
       data-tip="Undo"
-      disabled={not game.history.can_undo()}
-      on.click={game.step_back()}
+      disabled={not edits.can_undo}
+      on.click={edits.undo()}
     >
       <Icon name={icons.undo_2}/>
     </button>
@@ -17,8 +18,8 @@ pub view Toolbar() {
       class="ghost icon"
       aria-label="Redo"
       data-tip="Redo"
-      disabled={not game.history.can_redo()}
-      on.click={game.step_forward()}
+      disabled={not edits.can_redo}
+      on.click={edits.redo()}
     >
       <Icon name={icons.redo_2}/>
     </button>
