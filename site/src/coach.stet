@@ -2,6 +2,8 @@
 import ./game
 import ./rules/hint { Answer, Hint, Step, answer_of, hint_for }
 import ./rules/shortlist { Shortlist }
+import ./selection
+import ./typing
 
 var is_open = false
 pub var steps_shown = 0
@@ -31,9 +33,9 @@ pub fn ask() {
   if @is_open { @steps_shown = min(@steps_shown + 1, @steps.size) }
   @is_open = true
   match @advice {
-    some(:mistake(at) | :wrong_note(at)) => game.select(at)
-    some(:lone_note(answer)) => game.select(answer.at)
-    some(:chain(chain)) => game.select(answer_of(chain).at)
+    some(:mistake(at) | :wrong_note(at)) => selection.select(at)
+    some(:lone_note(answer)) => selection.select(answer.at)
+    some(:chain(chain)) => selection.select(answer_of(chain).at)
     none => panic("an unfinished grid has a hint")
   }
 
@@ -50,12 +52,12 @@ fn bring_into_view() { Window.scroll_into_view("hint-in-view") }
 pub fn follow() {
   match @advice else return {
     :mistake(at) => {
-      game.select(at)
-      game.erase()
+      selection.select(at)
+      typing.erase()
     }
     :wrong_note(at) => {
-      game.select(at)
-      game.erase_note()
+      selection.select(at)
+      typing.erase_note()
     }
     :lone_note(answer) => pencil_in(answer)
     :chain(chain) => pencil_in(answer_of(chain))
@@ -63,8 +65,8 @@ pub fn follow() {
 }
 
 fn pencil_in(answer: Answer) {
-  game.select(answer.at)
-  game.write(answer.temperature)
+  selection.select(answer.at)
+  typing.write(answer.temperature)
 }
 
 pub fn note_down() {

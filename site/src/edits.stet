@@ -4,6 +4,7 @@ import extra/undo as steps
 import ./game
 import ./rules/sheet { Sheet }
 import ./save
+import ./typing
 
 // A finished grid is locked, so that a stray key can't turn the water off. A note can't do that,
 // and to clear the sheet is to ask for it. A run of typing in one note is undone as a whole.
@@ -59,7 +60,7 @@ fn keep(next: Sheet, is_in_run: Bool = false) {
   @last_kept = next
   @is_in_run = is_in_run
   save.keep_sheet(game.address, next)
-  game.drop_number()
+  typing.drop_number()
   if game.is_finished { save.count_as_solved(game.address) }
 }
 

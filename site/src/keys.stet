@@ -5,6 +5,8 @@ import ./edits
 import ./game
 import ./rules/cursor { Direction }
 import ./rules/plumbing { cold, hot }
+import ./selection
+import ./typing
 
 pub type Order = make_cold | make_hot | note | hint | undo | redo
 
@@ -28,10 +30,10 @@ pub fn press(event: KeyEvent) {
     "ArrowDown" => move(:down)
     "ArrowLeft" => move(:left)
     "ArrowRight" => move(:right)
-    "Backspace" | "Delete" => game.erase()
-    "Escape" => if game.tens is none { coach.close() } else { game.stop_typing() }
+    "Backspace" | "Delete" => typing.erase()
+    "Escape" => if typing.tens is none { coach.close() } else { typing.stop() }
     else => {
-      game.type_digit(event.key.to_int() else return)
+      typing.type_digit(event.key.to_int() else return)
       follow_typing()
     }
   }
@@ -48,7 +50,7 @@ pub fn press_in_note(event: KeyEvent) {
   // A text field keeps its keys from the game, but this one shares the game's Undo and Redo.
   shared = commands.filter(it => it.id is :undo | :redo)
   obey(@listener.press(KeyEvent { ..event, in_text_field: false }, shared) else return)
-  if not game.can_jot { game.focus_dial() }
+  if not selection.can_take_note { game.focus_dial() }
 }
 
 // The browser has an Undo of its own, which edits the field that was last typed in, wherever the
@@ -63,10 +65,10 @@ pub fn is_stray_undo(handle: EventHandle) -> Bool {
 fn obey(order: Order) {
   match order {
     :make_cold | :make_hot => {
-      game.write(if order == :make_hot { hot } else { cold })
+      typing.write(if order == :make_hot { hot } else { cold })
       follow_typing()
     }
-    :note => if game.can_jot { Window.focus("note") }
+    :note => if selection.can_take_note { Window.focus("note") }
     :hint => coach.ask()
     :undo => edits.undo()
     :redo => edits.redo()
@@ -79,6 +81,6 @@ fn follow_typing() {
 }
 
 fn move(direction: Direction) {
-  game.select(cursor.moved(game.puzzle.nodes, game.selected, direction))
+  selection.select(cursor.moved(game.puzzle.nodes, selection.at, direction))
   game.focus_dial()
 }

@@ -3,6 +3,7 @@ import ./game
 import ./rules/building { Address }
 import ./rules/plumbing { name_of }
 import ./rules/water { after_turning }
+import ./selection
 
 // It names its puzzle, so that it's never drawn on the next one.
 data Trial { address: Address, temperatures: List<Int>, changed: List<Int> }
@@ -30,7 +31,7 @@ pub fn turn(at: Int) {
   // Marks, notes and solved puzzles are all in the browser's storage.
   claim never uses Storage
 
-  game.select(at)
+  selection.select(at)
   if not game.puzzle.nodes[at].is_inlet() { return }
 
   match after_turning(game.puzzle.nodes, @temperatures, at) {

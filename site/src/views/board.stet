@@ -1,6 +1,7 @@
 import ../coach
 import ../game
 import ../rules/plumbing { name_of }
+import ../selection
 import ../taps
 import ./bather { Bather }
 import ./dial { Dial }
@@ -48,7 +49,7 @@ pub view Board() {
               to={center(node)}
               width={pipe.width}
               water={taps.grid[pipe.from]}
-              is_lit={at == (coach.junction else game.selected) and not game.is_finished}
+              is_lit={at == (coach.junction else selection.at) and not game.is_finished}
               is_running={@nodes[pipe.from].row < @wet_rows}
             />
           }

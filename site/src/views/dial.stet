@@ -3,7 +3,9 @@ import ../coach
 import ../game
 import ../rules/explain
 import ../rules/plumbing { hot, name_of }
+import ../selection
 import ../taps
+import ../typing
 import ./layout
 
 // The face of one inlet or junction. It's a real button, laid over the drawing.
@@ -12,7 +14,7 @@ pub view Dial(at: Int) {
   live shown = taps.grid[at]
   live place = layout.center(@node)
   live is_metered = game.puzzle.has_thermometer(at)
-  live is_selected = game.selected == at and not game.is_finished
+  live is_selected = selection.at == at and not game.is_finished
   live is_leaking = game.verdicts[at] == :leaking
   live reading = @shown.map(it => "{it}°") else "empty{spoken_note(at)}"
 
@@ -29,18 +31,18 @@ pub view Dial(at: Int) {
     style.--hue={@shown.map(layout.hue)}
     aria-label="{title_of(at)}, {@reading}{if @is_leaking { ", leaking" } else { "" }}"
     aria-current={if @is_selected { "true" }}
-    tabindex={if game.selected == at { 0 } else { -1 }}
-    on.click={if game.is_finished { taps.turn(at) } else { game.press(at) }}
-    // People end a number with Enter, so that mustn't turn an inlet as a press does. Shift may
+    tabindex={if selection.at == at { 0 } else { -1 }}
+    on.click={click(at)}
+    // People end a number with Enter, so that mustn't turn an inlet as a click does. Shift may
     // still be down from the digits, and on.keydown.enter wouldn't hear that.
     on.keydown={
       if event.key != "Enter" { return }
       event.prevent_default()
-      game.pick(at)
+      selection.select_or_stay(at)
     }
   >
     <span class="letter">{name_of(at)}</span>
-    if @is_selected and not @is_metered and game.tens is some(tens) {
+    if @is_selected and not @is_metered and typing.tens is some(tens) {
       <span class="figure">"{tens}_"</span>
     } else if @shown is some(temperature) {
       <span class="figure">"{temperature}°"</span>
@@ -66,6 +68,16 @@ pub view Dial(at: Int) {
     // The finale has the reason, but may be off the screen.
     if taps.refusal?.inlet == at { <span class="gauge lock"><Icon name={icons.lock}/></span> }
   </button>
+}
+
+fn click(at: Int) {
+  if game.is_finished {
+    taps.turn(at)
+  } else if at == selection.at and selection.is_on_inlet {
+    typing.cycle_inlet()
+  } else {
+    selection.select_or_stay(at)
+  }
 }
 
 // A screen reader hears a note in full, where the dial has to shorten it.

@@ -1,9 +1,11 @@
 import icons { Icon }
 import ../game
 import ../rules/plumbing { cold, hot }
+import ../selection
+import ../typing
 
 pub view Keypad() {
-  if game.can_write {
+  if selection.can_take_mark {
     <Keys/>
   } else {
     <p class="prompt">
@@ -11,34 +13,34 @@ pub view Keypad() {
       "pencil in its temperature."
     </p>
   }
-  if game.refusal is some(refusal) {
+  if typing.refusal is some(refusal) {
     <p class="refusal danger" role="alert">{refusal.message}</p>
   }
 }
 
 view Keys() {
   <fieldset class="keypad" aria-label="Keypad">
-    if game.is_on_inlet {
+    if selection.is_on_inlet {
       <button
         class="tap cold"
-        aria-pressed={game.grid[game.selected] == cold}
-        on.click={game.write(cold)}
+        aria-pressed={game.grid[selection.at] == cold}
+        on.click={typing.write(cold)}
       >
         <Icon name={icons.snowflake}/>"Cold {cold}°"
       </button>
       <button
         class="tap hot"
-        aria-pressed={game.grid[game.selected] == hot}
-        on.click={game.write(hot)}
+        aria-pressed={game.grid[selection.at] == hot}
+        on.click={typing.write(hot)}
       >
         <Icon name={icons.flame}/>"Hot {hot}°"
       </button>
     } else {
       for digit in [1, 2, 3, 4, 5, 6, 7, 8, 9, 0] {
-        <button on.click={game.type_digit(digit)}>"{digit}"</button>
+        <button on.click={typing.type_digit(digit)}>"{digit}"</button>
       }
     }
-    <button class="erase" aria-label="Erase" on.click={game.erase()}>
+    <button class="erase" aria-label="Erase" on.click={typing.erase()}>
       <Icon name={icons.eraser}/>
     </button>
   </fieldset>

@@ -4,6 +4,8 @@ import ../keys
 import ../rules/explain
 import ../rules/plumbing { name_of }
 import ../rules/sums
+import ../selection
+import ../typing
 import ./dial
 import ./keypad { Keypad }
 import ./toolbar { Toolbar }
@@ -12,18 +14,18 @@ import ./toolbar { Toolbar }
 pub view Workbench() {
   <section class="panel" aria-labelledby="selected">
     <header>
-      <h2 id="selected">{dial.title_of(game.selected)}</h2>
+      <h2 id="selected">{dial.title_of(selection.at)}</h2>
       <Toolbar/>
     </header>
     <Keypad/>
     <ul class="sums" aria-label="Its sums">
       for at, node in game.puzzle.nodes key at {
-        if (at == game.selected and not node.is_inlet()) or node.is_fed_by(game.selected) {
+        if (at == selection.at and not node.is_inlet()) or node.is_fed_by(selection.at) {
           <Sum at={at}/>
         }
       }
     </ul>
-    if game.can_jot { <NoteField/> }
+    if selection.can_take_note { <NoteField/> }
   </section>
 }
 
@@ -36,16 +38,16 @@ view NoteField() {
       aria-describedby="note-reading"
       autocomplete="off"
       placeholder="10 40 70, 25-40, even…"
-      value={game.work.notes.get(game.selected) else ""}
-      on.focus={game.stop_typing()}
-      on.input={if not keys.is_stray_undo(event.handle) { game.jot(value) }}
+      value={game.work.notes.get(selection.at) else ""}
+      on.focus={typing.stop()}
+      on.input={if not keys.is_stray_undo(event.handle) { typing.type_note(value) }}
       on.keydown={keys.press_in_note(event)}
     />
   </label>
   <p id="note-reading">
-    if game.shortlists.get(game.selected) is some(listed) {
+    if game.shortlists.get(selection.at) is some(listed) {
       "Could be {explain.describe(listed)}."
-    } else if game.work.notes.has(game.selected) {
+    } else if game.work.notes.has(selection.at) {
       "Hints won't read this note."
     }
   </p>
@@ -54,7 +56,7 @@ view NoteField() {
 view Sum(at: Int) {
   <li class={game.verdicts[at].name}>
     <small>
-      if at == game.selected { "Its average" } else { "Feeds {name_of(at)}" }
+      if at == selection.at { "Its average" } else { "Feeds {name_of(at)}" }
     </small>
     <span class="sum">{sums.average_text(game.puzzle.nodes, game.grid, at)}</span>
     match game.verdicts[at] {
