@@ -1,4 +1,5 @@
 // The hint that's open, and how much of it the player has asked to see.
+import ./focus
 import ./game
 import ./rules/hint { Answer, Hint, Step, answer_of, hint_for }
 import ./rules/shortlist { Shortlist }
@@ -39,15 +40,13 @@ pub fn ask() {
     none => panic("an unfinished grid has a hint")
   }
 
-  bring_into_view()
+  focus.scroll_to(:hint_panel)
 }
 
 pub fn go_back() {
   @steps_shown = max(@steps_shown - 1, 0)
-  bring_into_view()
+  focus.scroll_to(:hint_panel)
 }
-
-fn bring_into_view() { Window.scroll_into_view("hint-in-view") }
 
 pub fn follow() {
   match @advice else return {

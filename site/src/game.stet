@@ -2,6 +2,7 @@
 import router
 import widgets/dialog
 import ./edits
+import ./focus
 import ./rules/building { Address, Building, parse_address }
 import ./rules/generator { puzzle_at }
 import ./rules/hint { Step }
@@ -67,10 +68,8 @@ fn open(to: Address) {
 
 pub fn dismiss(notice: Notice) {
   @notices.retain(it => it != notice)
-  focus_dial()
+  focus.move_to_selection()
 }
-
-pub fn focus_dial() { Window.focus("dial-{selection.at}") }
 
 pub fn note_down(steps: [Step]) { edits.change(it => it.note_down(@puzzle.nodes, steps)) }
 
@@ -90,7 +89,7 @@ pub action start_over() {
 
 fn rub_out() {
   edits.change(it => it = Sheet {}, kind: :clearing)
-  focus_dial()
+  focus.move_to_selection()
 }
 
 // This doesn't ask, since the puzzle stays counted as solved.

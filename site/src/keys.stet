@@ -2,6 +2,7 @@ import browser
 import widgets/shortcuts { Command }
 import ./coach
 import ./edits
+import ./focus
 import ./game
 import ./rules/cursor { Direction }
 import ./rules/plumbing { cold, hot }
@@ -44,13 +45,13 @@ pub fn press(event: KeyEvent) {
 pub fn press_in_note(event: KeyEvent) {
   if event.key is "Enter" | "Escape" {
     event.prevent_default()
-    return game.focus_dial()
+    return focus.move_to_selection()
   }
 
   // A text field keeps its keys from the game, but this one shares the game's Undo and Redo.
   shared = commands.filter(it => it.id is :undo | :redo)
   obey(@listener.press(KeyEvent { ..event, in_text_field: false }, shared) else return)
-  if not selection.can_take_note { game.focus_dial() }
+  if not selection.can_take_note { focus.move_to_selection() }
 }
 
 // The browser has an Undo of its own, which edits the field that was last typed in, wherever the
@@ -59,7 +60,7 @@ pub fn press_in_note(event: KeyEvent) {
 pub fn is_stray_undo(handle: EventHandle) -> Bool {
   event = browser.event_of(handle)?.as<InputEvent>() else return false
   event.input_type is "historyUndo" | "historyRedo"
-    and event.target_element?.matches("#puzzle-number:focus") != true
+    and event.target_element?.matches("#{focus.id_of(:number_field)}:focus") != true
 }
 
 fn obey(order: Order) {
@@ -68,7 +69,7 @@ fn obey(order: Order) {
       typing.write(if order == :make_hot { hot } else { cold })
       follow_typing()
     }
-    :note => if selection.can_take_note { Window.focus("note") }
+    :note => if selection.can_take_note { focus.move_to(:note_field) }
     :hint => coach.ask()
     :undo => edits.undo()
     :redo => edits.redo()
@@ -77,10 +78,10 @@ fn obey(order: Order) {
 
 // The focus goes to the dial that's typed in, so that an Enter afterward doesn't press some button.
 fn follow_typing() {
-  if not game.is_finished { game.focus_dial() }
+  if not game.is_finished { focus.move_to_selection() }
 }
 
 fn move(direction: Direction) {
   selection.select(cursor.moved(game.puzzle.nodes, selection.at, direction))
-  game.focus_dial()
+  focus.move_to_selection()
 }

@@ -1,7 +1,7 @@
 .advice { position: relative; border-color: #e0b93a; background: light-dark(#fff8d9, #302c1b) }
 
 /* The page scrolls to this, which covers as much of the hint as fits in the window, from its top. */
-#hint-in-view { position: absolute; inset: -1px 0; max-height: 100dvh; pointer-events: none }
+.scroll-marker { position: absolute; inset: -1px 0; max-height: 100dvh; pointer-events: none }
 
 .close { position: absolute; top: 0.5rem; right: 0.5rem }
 .primary { justify-self: start }

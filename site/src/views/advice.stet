@@ -1,6 +1,6 @@
-import browser
 import icons { Icon }
 import ../coach
+import ../focus
 import ../game
 import ../rules/explain
 import ../rules/hint { Answer, Hint, Step, answer_of }
@@ -19,32 +19,30 @@ pub view Advice(advice: Hint) {
       aria-label="Close the hint"
       on.click={
         coach.close()
-        Window.focus("hint")
+        focus.move_to(:hint_button)
       }
     >
       <Icon name={icons.x}/>
     </button>
-    <div id="hint-in-view"></div>
+    <div id={focus.id_of(:hint_panel)} class="scroll-marker"></div>
   </section>
 }
 
 fn follow() {
   coach.follow()
-  if not game.is_finished { Window.focus("hint") }
+  if not game.is_finished { focus.move_to(:hint_button) }
 }
 
 fn note_down() {
   coach.note_down()
-  Window.focus("hint")
+  focus.move_to(:hint_button)
 }
 
-// "Previous step" goes at the first step, so it hands the focus to "Next step". Window.focus
+// "Previous step" goes at the first step, so it hands the focus to "Next step". A plain move
 // would scroll to that button, and so away from the top of a tall hint.
 fn go_back() {
   coach.go_back()
-  if not coach.can_go_back {
-    document.element("button#next-step").focus(prevent_scroll: true)
-  }
+  if not coach.can_go_back { focus.move_without_scrolling(:next_step) }
 }
 
 view Mistake(at: Int) {
@@ -83,7 +81,11 @@ view Chain(steps: [Step]) {
     </p>
   }
   <div class="row">
-    <button id="next-step" class="primary" on.click={if @is_told { follow() } else { coach.ask() }}>
+    <button
+      id={focus.id_of(:next_step)}
+      class="primary"
+      on.click={if @is_told { follow() } else { coach.ask() }}
+    >
       if @is_told {
         "Pencil in {@answer.temperature}°"
       } else if coach.steps_shown == 0 {

@@ -1,5 +1,6 @@
 import icons { Icon }
 import ../coach
+import ../focus
 import ../game
 import ../rules/explain
 import ../rules/plumbing { hot, name_of }
@@ -19,7 +20,7 @@ pub view Dial(at: Int) {
   live reading = @shown.map(it => "{it}°") else "empty{spoken_note(at)}"
 
   <button
-    id="dial-{at}"
+    id={focus.id_of(:dial(at))}
     class="plain dial"
     class.inlet={@node.is_inlet()}
     class.metered={@is_metered}

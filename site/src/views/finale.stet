@@ -1,4 +1,5 @@
 import icons { Icon }
+import ../focus
 import ../game
 import ../rules/plumbing { name_of }
 import ../save
@@ -33,7 +34,7 @@ pub view Finale() {
     }
     <p class="muted">"You've plumbed {save.solved_count.with_noun("building", "buildings")}."</p>
     <div class="row">
-      <button id="next-puzzle" class="primary" on.click={next_puzzle()}>
+      <button id={focus.id_of(:next_puzzle)} class="primary" on.click={next_puzzle()}>
         "Next puzzle"<Icon name={icons.arrow_right}/>
       </button>
       <button class="ghost" on.click={play_again()}>"Play this one again"</button>
@@ -43,16 +44,16 @@ pub view Finale() {
 
 fn put_back() {
   taps.put_back()
-  Window.focus("next-puzzle")
+  focus.move_to(:next_puzzle)
 }
 
 // These two buttons go with the finale, so they hand the focus to the board.
 fn next_puzzle() {
   game.visit(game.address.next_door())
-  game.focus_dial()
+  focus.move_to_selection()
 }
 
 fn play_again() {
   game.play_again()
-  game.focus_dial()
+  focus.move_to_selection()
 }

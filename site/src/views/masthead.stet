@@ -1,5 +1,6 @@
 import icons { Icon }
 import widgets/tabs
+import ../focus
 import ../game
 import ../rules/building { Address, Building, Number, last_number }
 
@@ -53,7 +54,7 @@ view HouseNumber() {
       <label>
         <span class="wide-only">"No."</span>
         <input
-          id="puzzle-number"
+          id={focus.id_of(:number_field)}
           type="number"
           aria-label="Puzzle No."
           enterkeyhint="go"

@@ -1,2 +1,2 @@
 .toolbar { display: flex; align-items: center; gap: 0.125rem }
-#hint { background: #ffe169; color: var(--ink) }
+.hint-button { background: #ffe169; color: var(--ink) }

@@ -1,6 +1,7 @@
 import icons { Icon }
 import ../coach
 import ../edits
+import ../focus
 import ../game
 
 pub view Toolbar() {
@@ -32,6 +33,8 @@ pub view Toolbar() {
     >
       <Icon name={icons.trash_2}/>
     </button>
-    <button id="hint" on.click={coach.ask()}><Icon name={icons.lightbulb}/>"Hint"</button>
+    <button id={focus.id_of(:hint_button)} class="hint-button" on.click={coach.ask()}>
+      <Icon name={icons.lightbulb}/>"Hint"
+    </button>
   </div>
 }

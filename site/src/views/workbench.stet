@@ -1,4 +1,5 @@
 import icons { Icon }
+import ../focus
 import ../game
 import ../keys
 import ../rules/explain
@@ -33,7 +34,7 @@ view NoteField() {
   <label>
     <small>"Note"</small>
     <input
-      id="note"
+      id={focus.id_of(:note_field)}
       maxlength="200"
       aria-describedby="note-reading"
       autocomplete="off"
