@@ -1,4 +1,5 @@
-// The hint that's open, and how much of it the player has asked to see.
+// The hint that's open, how much of it the player has asked to see, and all that its buttons do.
+import ./edits
 import ./focus
 import ./game
 import ./rules/hint { Answer, Hint, Step, answer_of, hint_for }
@@ -46,8 +47,13 @@ pub fn ask() {
 pub fn go_back() {
   @steps_shown = max(@steps_shown - 1, 0)
   focus.scroll_to(:hint_panel)
+
+  // "Previous step" goes at the first step, so it hands the focus to "Next step". Scrolling to that
+  // button would hide the top of a tall hint.
+  if not @can_go_back { focus.move_without_scrolling(:next_step) }
 }
 
+// Does what the hint offers, which changes the sheet and so closes the hint.
 pub fn follow() {
   match @advice else return {
     :mistake(at) => {
@@ -61,6 +67,9 @@ pub fn follow() {
     :lone_note(answer) => pencil_in(answer)
     :chain(chain) => pencil_in(answer_of(chain))
   }
+
+  // A grid that's just been finished gives the focus to the finale.
+  if not game.is_finished { focus.move_to(:hint_button) }
 }
 
 fn pencil_in(answer: Answer) {
@@ -69,8 +78,15 @@ fn pencil_in(answer: Answer) {
 }
 
 pub fn note_down() {
-  game.note_down(copy @steps_so_far)
+  found = copy @steps_so_far  // Catching up with another tab can change the hint.
+  edits.change(it => it.note_down(game.puzzle.nodes, found))
+  dismiss()
+}
+
+// Closes the hint from one of its own buttons, which goes with it.
+pub fn dismiss() {
   close()
+  focus.move_to(:hint_button)
 }
 
 pub fn close() {

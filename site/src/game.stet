@@ -5,7 +5,6 @@ import ./edits
 import ./focus
 import ./rules/building { Address, Building, parse_address }
 import ./rules/generator { puzzle_at }
-import ./rules/hint { Step }
 import ./rules/sheet { Sheet }
 import ./save
 import ./selection
@@ -71,8 +70,6 @@ pub fn dismiss(notice: Notice) {
   focus.move_to_selection()
 }
 
-pub fn note_down(steps: [Step]) { edits.change(it => it.note_down(@puzzle.nodes, steps)) }
-
 pub action start_over() {
   skip if running
 
@@ -93,4 +90,7 @@ fn rub_out() {
 }
 
 // This doesn't ask, since the puzzle stays counted as solved.
-pub fn play_again() { edits.change(it => it = Sheet {}, kind: :clearing) }
+pub fn play_again() {
+  edits.change(it => it = Sheet {}, kind: :clearing)
+  focus.move_to_selection()
+}

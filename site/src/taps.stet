@@ -1,4 +1,5 @@
 // The inlets that the player has turned since the water came on. None of this is saved.
+import ./focus
 import ./game
 import ./rules/building { Address }
 import ./rules/plumbing { name_of }
@@ -44,6 +45,7 @@ pub fn put_back() {
   claim never uses Storage
 
   show(game.puzzle.solution)
+  focus.move_to(:next_puzzle)
 }
 
 fn show(after: [Int]) {

@@ -14,53 +14,29 @@ pub view Advice(advice: Hint) {
       :lone_note(answer) => <LoneNote answer={answer}/>
       :chain(steps) => <Chain steps={steps}/>
     }
-    <button
-      class="ghost icon close"
-      aria-label="Close the hint"
-      on.click={
-        coach.close()
-        focus.move_to(:hint_button)
-      }
-    >
+    <button class="ghost icon close" aria-label="Close the hint" on.click={coach.dismiss()}>
       <Icon name={icons.x}/>
     </button>
     <div id={focus.id_of(:hint_panel)} class="scroll-marker"></div>
   </section>
 }
 
-fn follow() {
-  coach.follow()
-  if not game.is_finished { focus.move_to(:hint_button) }
-}
-
-fn note_down() {
-  coach.note_down()
-  focus.move_to(:hint_button)
-}
-
-// "Previous step" goes at the first step, so it hands the focus to "Next step". A plain move
-// would scroll to that button, and so away from the top of a tall hint.
-fn go_back() {
-  coach.go_back()
-  if not coach.can_go_back { focus.move_without_scrolling(:next_step) }
-}
-
 view Mistake(at: Int) {
   <h2>"Something's wrong"</h2>
   <p>"The temperature that you've pencilled in at {name_of(at)} can't fit the thermometers."</p>
-  <button class="primary" on.click={follow()}>"Rub it out"</button>
+  <button class="primary" on.click={coach.follow()}>"Rub it out"</button>
 }
 
 view WrongNote(at: Int) {
   <h2>"Something's wrong"</h2>
   <p>"Your note at {name_of(at)} leaves out its true temperature."</p>
-  <button class="primary" on.click={follow()}>"Rub it out"</button>
+  <button class="primary" on.click={coach.follow()}>"Rub it out"</button>
 }
 
 view LoneNote(answer: Answer) {
   <h2>"You've worked out {name_of(answer.at)}"</h2>
   <p>"Your note at {name_of(answer.at)} leaves only {answer.temperature}°, and it's right."</p>
-  <button class="primary" on.click={follow()}>"Pencil in {answer.temperature}°"</button>
+  <button class="primary" on.click={coach.follow()}>"Pencil in {answer.temperature}°"</button>
 }
 
 view Chain(steps: [Step]) {
@@ -84,7 +60,7 @@ view Chain(steps: [Step]) {
     <button
       id={focus.id_of(:next_step)}
       class="primary"
-      on.click={if @is_told { follow() } else { coach.ask() }}
+      on.click={if @is_told { coach.follow() } else { coach.ask() }}
     >
       if @is_told {
         "Pencil in {@answer.temperature}°"
@@ -94,9 +70,11 @@ view Chain(steps: [Step]) {
         "Next step"
       }
     </button>
-    if coach.can_note_down { <button on.click={note_down()}>"Note these down"</button> }
+    if coach.can_note_down {
+      <button on.click={coach.note_down()}>"Note these down"</button>
+    }
     if coach.can_go_back {
-      <button class="ghost" on.click={go_back()}>"Previous step"</button>
+      <button class="ghost" on.click={coach.go_back()}>"Previous step"</button>
     }
   </div>
 }

@@ -18,7 +18,7 @@ pub view Finale() {
     }
     if taps.is_any_turned {
       // This stays high up, so that a double click lands on text and not on another button.
-      <div class="row"><button on.click={put_back()}>"Put the taps back"</button></div>
+      <div class="row"><button on.click={taps.put_back()}>"Put the taps back"</button></div>
     } else {
       <p>
         "Every junction adds up. Now that you know what reaches each shower, you've fitted it with "
@@ -37,23 +37,13 @@ pub view Finale() {
       <button id={focus.id_of(:next_puzzle)} class="primary" on.click={next_puzzle()}>
         "Next puzzle"<Icon name={icons.arrow_right}/>
       </button>
-      <button class="ghost" on.click={play_again()}>"Play this one again"</button>
+      <button class="ghost" on.click={game.play_again()}>"Play this one again"</button>
     </div>
   </section>
 }
 
-fn put_back() {
-  taps.put_back()
-  focus.move_to(:next_puzzle)
-}
-
-// These two buttons go with the finale, so they hand the focus to the board.
+// This button goes with the finale, so it hands the focus to the board.
 fn next_puzzle() {
   game.visit(game.address.next_door())
-  focus.move_to_selection()
-}
-
-fn play_again() {
-  game.play_again()
   focus.move_to_selection()
 }
