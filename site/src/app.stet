@@ -22,8 +22,8 @@ claim before game.rub_out() { dialog.confirm returned true }
 view Page() {
   <div
     class="page"
-    on.keydown={keys.press(event)}
-    on.beforeinput={if keys.is_stray_undo(event.handle) { event.prevent_default() }}
+    on.keydown={keys.press_on_page(event)}
+    on.beforeinput={keys.stop_stray_undo(event)}
   >
     <Masthead/>
     if not game.notices.is_empty() { <Notices/> }

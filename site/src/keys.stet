@@ -1,3 +1,4 @@
+// All that the keyboard does. A dial or the Note field hears a key first, and then the page does.
 import browser
 import widgets/shortcuts { Command }
 import ./coach
@@ -22,7 +23,7 @@ pub const commands: List<Command<Order>> = [
 
 var listener = shortcuts.Listener()
 
-pub fn press(event: KeyEvent) {
+pub fn press_on_page(event: KeyEvent) {
   if @listener.press(event, commands) is some(order) { return obey(order) }
   if event.in_text_field or event.ctrl or event.alt or event.meta { return }
 
@@ -42,11 +43,13 @@ pub fn press(event: KeyEvent) {
   event.prevent_default()
 }
 
+// People end a number with Enter, so that mustn't turn an inlet as a click does.
+pub fn press_on_dial(event: KeyEvent, at: Int) {
+  if takes(event, "Enter") { selection.select_or_stay(at) }
+}
+
 pub fn press_in_note(event: KeyEvent) {
-  if event.key is "Enter" | "Escape" {
-    event.prevent_default()
-    return focus.move_to_selection()
-  }
+  if takes(event, "Enter") or takes(event, "Escape") { return focus.move_to_selection() }
 
   // A text field keeps its keys from the game, but this one shares the game's Undo and Redo.
   shared = commands.filter(it => it.id is :undo | :redo)
@@ -54,13 +57,11 @@ pub fn press_in_note(event: KeyEvent) {
   if not selection.can_take_note { focus.move_to_selection() }
 }
 
-// The browser has an Undo of its own, which edits the field that was last typed in, wherever the
-// focus is now. It takes all the notes for one text, so it's only left the number that's being
-// typed.
-pub fn is_stray_undo(handle: EventHandle) -> Bool {
-  event = browser.event_of(handle)?.as<InputEvent>() else return false
-  event.input_type is "historyUndo" | "historyRedo"
-    and event.target_element?.matches("#{focus.id_of(:number_field)}:focus") != true
+// Keeps a key from the browser, whatever is held with it. Shift may still be down from a French
+// keyboard's digits, and on.keydown.enter wouldn't hear that.
+fn takes(event: KeyEvent, key: Str) -> Bool {
+  if event.key == key { event.prevent_default() }
+  event.key == key
 }
 
 fn obey(order: Order) {
@@ -84,4 +85,23 @@ fn follow_typing() {
 fn move(direction: Direction) {
   selection.select(cursor.moved(game.puzzle.nodes, selection.at, direction))
   focus.move_to_selection()
+}
+
+// The browser has an Undo of its own, which edits the field that was last typed in, wherever the
+// focus is now. It takes all the notes for one text, so it's only left the number that's being
+// typed in Puzzle No.
+fn is_stray_undo(handle: EventHandle) -> Bool {
+  event = browser.event_of(handle)?.as<InputEvent>() else return false
+  event.input_type is "historyUndo" | "historyRedo"
+    and event.target_element?.matches("#{focus.id_of(:number_field)}:focus") != true
+}
+
+// It can come from any key or from the browser's menu, so the whole page listens for it.
+pub fn stop_stray_undo(event: TextEvent) {
+  if is_stray_undo(event.handle) { event.prevent_default() }
+}
+
+// A browser doesn't let every edit be stopped, and a stray Undo that gets through mustn't be saved.
+pub fn type_in_note(handle: EventHandle, note: Str) {
+  if not is_stray_undo(handle) { typing.type_note(note) }
 }

@@ -2,6 +2,7 @@ import icons { Icon }
 import ../coach
 import ../focus
 import ../game
+import ../keys
 import ../rules/explain
 import ../rules/plumbing { hot, name_of }
 import ../selection
@@ -34,13 +35,7 @@ pub view Dial(at: Int) {
     aria-current={if @is_selected { "true" }}
     tabindex={if selection.at == at { 0 } else { -1 }}
     on.click={click(at)}
-    // People end a number with Enter, so that mustn't turn an inlet as a click does. Shift may
-    // still be down from the digits, and on.keydown.enter wouldn't hear that.
-    on.keydown={
-      if event.key != "Enter" { return }
-      event.prevent_default()
-      selection.select_or_stay(at)
-    }
+    on.keydown={keys.press_on_dial(event, at)}
   >
     <span class="letter">{name_of(at)}</span>
     if @is_selected and not @is_metered and typing.tens is some(tens) {

@@ -41,7 +41,7 @@ view NoteField() {
       placeholder="10 40 70, 25-40, even…"
       value={game.work.notes.get(selection.at) else ""}
       on.focus={typing.stop()}
-      on.input={if not keys.is_stray_undo(event.handle) { typing.type_note(value) }}
+      on.input={keys.type_in_note(event.handle, value)}
       on.keydown={keys.press_in_note(event)}
     />
   </label>
