@@ -5,6 +5,7 @@ import widgets/tooltips
 import ./coach
 import ./game
 import ./keys
+import ./start_over
 import ./taps
 import ./views/advice { Advice }
 import ./views/board { Board }
@@ -17,7 +18,7 @@ import ./views/workbench { Workbench }
 const config = site.Config { base: "./" }
 
 // Start over rubs out nothing until the player agrees.
-claim before game.rub_out() { dialog.confirm returned true }
+claim before start_over.rub_out() { dialog.confirm returned true }
 
 view Page() {
   <div
@@ -26,7 +27,7 @@ view Page() {
     on.beforeinput={keys.stop_stray_undo(event)}
   >
     <Masthead/>
-    if not game.notices.is_empty() { <Notices/> }
+    <Notices/>
     <main>
       <tabs.Panel id="buildings" class="table">
         <Board/>

@@ -2,6 +2,7 @@
 import ./edits
 import ./focus
 import ./game
+import ./navigation
 import ./rules/hint { Answer, Hint, Step, answer_of, hint_for }
 import ./rules/shortlist { Shortlist }
 import ./selection
@@ -96,7 +97,7 @@ pub fn close() {
 
 // A hint is about one grid and its shortlists, so it goes when they change.
 task close_when_stale {
-  restart on game.address, game.grid, game.shortlists
+  restart on navigation.address, game.grid, game.shortlists
 
   close()
 }

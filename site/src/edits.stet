@@ -2,6 +2,7 @@
 // note calls `change`, and nothing else.
 import extra/undo as steps
 import ./game
+import ./navigation
 import ./rules/sheet { Sheet }
 import ./save
 import ./typing
@@ -59,9 +60,9 @@ fn newest_work() -> Sheet {
 fn keep(next: Sheet, is_in_run: Bool = false) {
   @last_kept = next
   @is_in_run = is_in_run
-  save.keep_sheet(game.address, next)
+  save.keep_sheet(navigation.address, next)
   typing.drop_number()
-  if game.is_finished { save.count_as_solved(game.address) }
+  if game.is_finished { save.count_as_solved(navigation.address) }
 }
 
 // Once another tab has changed this sheet, Undo could erase that tab's work.

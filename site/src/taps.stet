@@ -1,6 +1,7 @@
 // The inlets that the player has turned since the water came on. None of this is saved.
 import ./focus
 import ./game
+import ./navigation
 import ./rules/building { Address }
 import ./rules/plumbing { name_of }
 import ./rules/water { after_turning }
@@ -15,7 +16,12 @@ pub data Refusal { inlet: Int, junction: Int }
 var latest: Trial? = none
 pub var refusal: Refusal? = none
 
-live trial = if game.is_finished and @latest?.address == game.address { @latest } else { none }
+live trial = if game.is_finished and @latest?.address == navigation.address {
+  @latest
+} else {
+  none
+}
+
 pub live has_been_tried = @trial is not none
 pub live temperatures = @trial?.temperatures else game.puzzle.solution
 pub live is_any_turned = @temperatures != game.puzzle.solution
@@ -50,12 +56,12 @@ pub fn put_back() {
 
 fn show(after: [Int]) {
   changed = List.filled_by(after.size, at => at).filter(at => after[at] != @temperatures[at])
-  @latest = Trial { address: game.address, temperatures: after, changed }
+  @latest = Trial { address: navigation.address, temperatures: after, changed }
   @refusal = none
 }
 
 task forget_when_left {
-  restart on game.address, game.is_finished
+  restart on navigation.address, game.is_finished
 
   @latest = none
   @refusal = none

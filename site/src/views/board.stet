@@ -1,5 +1,6 @@
 import ../coach
 import ../game
+import ../navigation
 import ../rules/plumbing { name_of }
 import ../selection
 import ../taps
@@ -13,21 +14,21 @@ import ./pipes { Mains, PipeRun, Supply }
 var rows_run = 0
 
 // Trying a tap shows its effect at once, even if the water was still on its way down.
-live wet_rows = if taps.has_been_tried { game.address.building.rows } else { @rows_run }
+live wet_rows = if taps.has_been_tried { navigation.address.building.rows } else { @rows_run }
 
 task wet_each_row {
-  restart on game.is_finished, game.address
+  restart on game.is_finished, navigation.address
 
   @rows_run = 0
-  while game.is_finished and @rows_run < game.address.building.rows {
+  while game.is_finished and @rows_run < navigation.address.building.rows {
     await sleep(400ms)
     @rows_run += 1
   }
 }
 
 pub view Board() {
-  live width = layout.width(game.address.building)
-  live height = layout.height(game.address.building)
+  live width = layout.width(navigation.address.building)
+  live height = layout.height(navigation.address.building)
   live nodes = game.puzzle.nodes
 
   <div
@@ -39,7 +40,7 @@ pub view Board() {
   >
     <svg viewBox="0 0 {@width} {@height}">
       <g aria-hidden="true">
-        <House address={game.address}/>
+        <House address={navigation.address}/>
         <Mains width={@width}/>
         for at, node in @nodes key at {
           if node.is_inlet() { <Supply inlet={node} water={taps.grid[at]}/> }
@@ -77,6 +78,6 @@ view Shower(at: Int) {
     aria-label="The bather under {name_of(at)} is {@mood.name}"
     transform="translate({@place.x} {@place.y})"
   >
-    <Bather turn={at + game.address.number} mood={@mood} is_running={@is_running}/>
+    <Bather turn={at + navigation.address.number} mood={@mood} is_running={@is_running}/>
   </g>
 }

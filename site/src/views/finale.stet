@@ -1,8 +1,10 @@
 import icons { Icon }
 import ../focus
 import ../game
+import ../navigation
 import ../rules/plumbing { name_of }
 import ../save
+import ../start_over
 import ../taps
 
 pub view Finale() {
@@ -37,13 +39,13 @@ pub view Finale() {
       <button id={focus.id_of(:next_puzzle)} class="primary" on.click={next_puzzle()}>
         "Next puzzle"<Icon name={icons.arrow_right}/>
       </button>
-      <button class="ghost" on.click={game.play_again()}>"Play this one again"</button>
+      <button class="ghost" on.click={start_over.play_again()}>"Play this one again"</button>
     </div>
   </section>
 }
 
 // This button goes with the finale, so it hands the focus to the board.
 fn next_puzzle() {
-  game.visit(game.address.next_door())
+  navigation.visit(navigation.address.next_door())
   focus.move_to_selection()
 }

@@ -1,7 +1,7 @@
 import icons { Icon }
 import widgets/tabs
 import ../focus
-import ../game
+import ../navigation
 import ../rules/building { Address, Building, Number, last_number }
 
 pub view Masthead() {
@@ -12,8 +12,8 @@ pub view Masthead() {
       class="buildings"
       aria-label="Building"
       items={Building.all}
-      selected={game.address.building}
-      on.select={game.visit_building(value)}
+      selected={navigation.address.building}
+      on.select={navigation.visit_building(value)}
     >
       view label(kind) {
         <span class="building">
@@ -26,8 +26,8 @@ pub view Masthead() {
 }
 
 view HouseNumber() {
-  live number = game.address.number
-  var typed: Int? = game.address.number
+  live number = navigation.address.number
+  var typed: Int? = navigation.address.number
 
   task follow_number {
     restart on @number
@@ -36,7 +36,7 @@ view HouseNumber() {
   }
 
   fn go(to: Int) {
-    game.visit(Address { ..game.address, number: Number.of(to) else return })
+    navigation.visit(Address { ..navigation.address, number: Number.of(to) else return })
   }
 
   <div class="house-number">

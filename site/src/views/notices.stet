@@ -1,8 +1,13 @@
 import icons { Icon }
-import ../game { Notice }
+import ../navigation
+import ../notices { Notice }
+
+pub view Notices() {
+  if not notices.showing.is_empty() { <Alerts/> }
+}
 
 // These take room of their own above the board, so that they never cover anything.
-pub view Notices() {
+view Alerts() {
   // A screen reader may skip an alert that's there as the page loads, so each is put in afresh.
   var has_loaded = false
 
@@ -15,10 +20,10 @@ pub view Notices() {
 
   <div id="warnings">
     for notice in Notice.all {
-      if not game.notices.has(notice) { continue }
+      if not notices.showing.has(notice) { continue }
       <div class="alert warning">
         <p role="alert" key={@has_loaded}>{words_of(notice)}</p>
-        <button class="ghost icon" aria-label="Dismiss" on.click={game.dismiss(notice)}>
+        <button class="ghost icon" aria-label="Dismiss" on.click={notices.dismiss(notice)}>
           <Icon name={icons.x}/>
         </button>
       </div>
@@ -28,7 +33,7 @@ pub view Notices() {
 
 fn words_of(notice: Notice) -> Text {
   match notice {
-    :bad_link => "That link doesn't name a puzzle, so here's {game.address.title()}."
+    :bad_link => "That link doesn't name a puzzle, so here's {navigation.address.title()}."
     :damaged_save => "Some of your saved games couldn't be read."
   }
 }

@@ -3,6 +3,7 @@ import ../coach
 import ../edits
 import ../focus
 import ../game
+import ../start_over
 
 pub view Toolbar() {
   <div class="toolbar">
@@ -29,7 +30,7 @@ pub view Toolbar() {
       aria-label="Start over"
       data-tip="Start over"
       disabled={game.is_untouched}
-      on.click={game.start_over()}
+      on.click={start_over.ask()}
     >
       <Icon name={icons.trash_2}/>
     </button>
