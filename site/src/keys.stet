@@ -10,9 +10,9 @@ import ./rules/plumbing { cold, hot }
 import ./selection
 import ./typing
 
-pub type Order = make_cold | make_hot | note | hint | undo | redo
+pub type CommandId = make_cold | make_hot | note | hint | undo | redo
 
-pub const commands: List<Command<Order>> = [
+pub const commands: List<Command<CommandId>> = [
   Command { id: :make_cold, label: "Cold, 10°", keys: "c" },
   Command { id: :make_hot, label: "Hot, 70°", keys: "h" },
   Command { id: :note, label: "Write a note", keys: "n" },
@@ -24,7 +24,7 @@ pub const commands: List<Command<Order>> = [
 var listener = shortcuts.Listener()
 
 pub fn press_on_page(event: KeyEvent) {
-  if @listener.press(event, commands) is some(order) { return obey(order) }
+  if @listener.press(event, commands) is some(command) { return run(command) }
   if event.in_text_field or event.ctrl or event.alt or event.meta { return }
 
   match event.key {
@@ -53,7 +53,7 @@ pub fn press_in_note(event: KeyEvent) {
 
   // A text field keeps its keys from the game, but this one shares the game's Undo and Redo.
   shared = commands.filter(it => it.id is :undo | :redo)
-  obey(@listener.press(KeyEvent { ..event, in_text_field: false }, shared) else return)
+  run(@listener.press(KeyEvent { ..event, in_text_field: false }, shared) else return)
   if not selection.can_take_note { focus.move_to_selection() }
 }
 
@@ -64,10 +64,10 @@ fn takes(event: KeyEvent, key: Str) -> Bool {
   event.key == key
 }
 
-fn obey(order: Order) {
-  match order {
+fn run(command: CommandId) {
+  match command {
     :make_cold | :make_hot => {
-      typing.write(if order == :make_hot { hot } else { cold })
+      typing.write(if command == :make_hot { hot } else { cold })
       follow_typing()
     }
     :note => if selection.can_take_note { focus.move_to(:note_field) }

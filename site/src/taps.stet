@@ -11,10 +11,10 @@ import ./selection
 data Trial { address: Address, temperatures: List<Int>, changed: List<Int> }
 
 // An inlet that wouldn't turn, and the junction that it would have left between two degrees.
-pub data Refusal { inlet: Int, junction: Int }
+pub data StuckInlet { inlet: Int, junction: Int }
 
 var latest: Trial? = none
-pub var refusal: Refusal? = none
+pub var stuck: StuckInlet? = none
 
 live trial = if game.is_finished and @latest?.address == navigation.address {
   @latest
@@ -28,7 +28,7 @@ pub live is_any_turned = @temperatures != game.puzzle.solution
 pub live can_any_turn = water.can_any_turn(game.puzzle.nodes, @temperatures)
 
 // What the dials and the pipes show.
-pub live grid: List<Int?> = @trial?.temperatures.map(it => some(it)) else game.grid
+pub live on_dials: List<Int?> = @trial?.temperatures.map(it => some(it)) else game.grid
 
 // What a screen reader is told of the last turn.
 pub live news =
@@ -43,7 +43,7 @@ pub fn turn(at: Int) {
 
   match after_turning(game.puzzle.nodes, @temperatures, at) {
     :whole(after) => show(after)
-    :fraction(junction) => @refusal = Refusal { inlet: at, junction }
+    :fraction(junction) => @stuck = StuckInlet { inlet: at, junction }
   }
 }
 
@@ -57,12 +57,12 @@ pub fn put_back() {
 fn show(after: [Int]) {
   changed = List.filled_by(after.size, at => at).filter(at => after[at] != @temperatures[at])
   @latest = Trial { address: navigation.address, temperatures: after, changed }
-  @refusal = none
+  @stuck = none
 }
 
 task forget_when_left {
   restart on navigation.address, game.is_finished
 
   @latest = none
-  @refusal = none
+  @stuck = none
 }

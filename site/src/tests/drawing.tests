@@ -95,18 +95,18 @@ const slugs: List<Text> = [
 ]
 
 test "the sample has pipes of each width in each direction, and as each of three feeds" {
-  var slants = Set<(Int, Width)>(), turns = Set<(Int, Width)>()
+  var slants = Set<(Int, Width)>(), ranks = Set<(Int, Width)>()
   for slug in slugs {
     nodes = puzzle_named(slug).nodes
     for node in nodes {
-      for turn, pipe in node.feeds {
+      for rank, pipe in node.feeds {
         slants.add((node.column - nodes[pipe.from].column, pipe.width))
-        turns.add((turn, pipe.width))
+        ranks.add((rank, pipe.width))
       }
     }
   }
 
-  expect slants.size == 6 and turns.size == 6
+  expect slants.size == 6 and ranks.size == 6
 }
 
 fn check_pipes(tab: BrowserTab, puzzle: Puzzle) {

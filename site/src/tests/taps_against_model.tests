@@ -11,8 +11,8 @@ import ./helpers/saves { saved_text, store_save }
 with test_tabs
 
 type Stray = enter | c | h | n | backspace | delete | escape | up | down | left | right
-type Deed = click(inlet: u8) | space(inlet: u8) | click_any(node: u8) | key(Stray) | put_back
-type Deeds = List<Deed> where it.size <= 8
+type Gesture = click(inlet: u8) | space(inlet: u8) | click_any(node: u8) | key(Stray) | put_back
+type Gestures = List<Gesture> where it.size <= 8
 
 // It starts from a save, which is quicker than typing. That has a note under a mark.
 fn open_solved(slug: Str, puzzle: Puzzle) -> BrowserTab {
@@ -32,12 +32,12 @@ fn open_solved(slug: Str, puzzle: Puzzle) -> BrowserTab {
 
 fn check_water(tab: BrowserTab, puzzle: Puzzle, water: [Int]) {
   expect tab.texts(css(".dial .figure")) == water.map(it => "{it}°")
-  verdicts = puzzle.showers().map(at => {
+  feelings = puzzle.showers().map(at => {
     warmer_by = water[at] - puzzle.solution[at]
     if warmer_by > 0 { "too hot" } else if warmer_by < 0 { "too cold" } else { "just right" }
   })
 
-  expect tab.texts(css(".caption")).join(", ") == verdicts.join(", ")
+  expect tab.texts(css(".caption")).join(", ") == feelings.join(", ")
   expect tab.count(css(".spray")) == puzzle.showers().size and tab.count(css(".leaking")) == 0
   expect tab.is_visible("The water's on!")
   expect tab.is_visible("Put the taps back") == (water != puzzle.solution)
@@ -55,15 +55,15 @@ fn picture(tab: BrowserTab, puzzle: Puzzle) -> List<Text> {
   seen
 }
 
-fn check_deeds(slug: Str, deeds: [Deed]) {
+fn check_gestures(slug: Str, gestures: [Gesture]) {
   puzzle = puzzle_named(slug)
   inlets = List.filled_by(puzzle.nodes.size, at => at).filter(at => puzzle.nodes[at].is_inlet())
   tab = open_solved(slug, puzzle)
   (saved, finished) = (saved_text(tab), picture(tab, puzzle))
 
   var water = copy puzzle.solution, turns = List<Int>()
-  for deed in deeds {
-    pressed = match deed {
+  for gesture in gestures {
+    pressed = match gesture {
       :click(inlet) | :space(inlet) => some(inlets[Int(inlet) % inlets.size])
       :click_any(node) => some(Int(node) % water.size)
       else => none
@@ -71,7 +71,7 @@ fn check_deeds(slug: Str, deeds: [Deed]) {
 
     if pressed is some(at) {
       dial = css("#dial-{at}")
-      if deed is :space(_) { tab.press_in(dial, "space") } else { tab.click(dial) }
+      if gesture is :space(_) { tab.press_in(dial, "space") } else { tab.click(dial) }
       hot_inlets = inlets.sum(it => if (water[it] == 70) != (it == at) {
         2.pow(inlets.count(other => other < it))
       } else {
@@ -82,7 +82,7 @@ fn check_deeds(slug: Str, deeds: [Deed]) {
         water = after
         turns.push(at)
       }
-    } else if deed is :key(key) {
+    } else if gesture is :key(key) {
       tab.press_in(css(".dial[tabindex='0']"), key.name)
     } else if water != puzzle.solution {
       tab.click("Put the taps back")
@@ -102,14 +102,14 @@ fn check_deeds(slug: Str, deeds: [Deed]) {
 
 // Cottage No. 6 is quick to open, and refuses some turns.
 test "the taps follow the model, save nothing, and can be retraced to the finished building" (
-  deeds: Deeds,
+  gestures: Gestures,
 ) {
   set_time_limit(120s)
-  check_deeds("cottage-6", deeds)
+  check_gestures("cottage-6", gestures)
 }
 
 test "each inlet of each building is turned or refused as the model says" {
   set_time_limit(120s)
   slug = each("cottage-2", "guesthouse-1", "hotel-1", "tower-2", "tower-3")
-  check_deeds(slug, List.filled_by(8, inlet => Deed.click(u8(inlet))))
+  check_gestures(slug, List.filled_by(8, inlet => Gesture.click(u8(inlet))))
 }

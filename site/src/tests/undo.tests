@@ -141,7 +141,7 @@ test "Undo and Redo pass through every sheet, whatever is done to other puzzles"
 test "Undo and Redo pass through what a hint writes and rubs out" {
   set_time_limit(120s)
   hint = Event.here(:take_hint)
-  check_history([hint, :elsewhere(:play, true), :here(:turn_inlet), hint, :here(:jot), hint])
+  check_history([hint, :elsewhere(:play, true), :here(:cycle_inlet), hint, :here(:jot), hint])
 }
 
 // Only Chromium has an Undo of its own, and a test moves there once it measures something.

@@ -29,17 +29,17 @@
 
 .shivering { --tone: #1667a8 }
 .shivering .flush { fill: #84bfff; opacity: 0.55 }
-.shivering .person { animation: shiver 2.6s calc(var(--turn) * -0.7s) infinite }
+.shivering .person { animation: shiver 2.6s calc(var(--stagger) * -0.7s) infinite }
 
 .scalded { --tone: #bd2f1c }
 .scalded .flush { fill: #ff3a28; opacity: 0.3 }
-.scalded .person { animation: hop 2.2s calc(var(--turn) * -0.5s) infinite }
+.scalded .person { animation: hop 2.2s calc(var(--stagger) * -0.5s) infinite }
 
 .singing { --tone: #1c7a45 }
 .singing .flush { opacity: 0 }
 .singing .person {
   transform-origin: 0 150px;
-  animation: sway 0.9s calc(var(--turn) * -0.2s) ease-in-out infinite alternate;
+  animation: sway 0.9s calc(var(--stagger) * -0.2s) ease-in-out infinite alternate;
 }
 
 .mixer { stroke: var(--ink) }
@@ -56,7 +56,7 @@
 .bubbles {
   fill: #fff8;
   stroke: #6dbbe0;
-  animation: rise 2.4s calc(var(--turn) * -0.6s) linear infinite;
+  animation: rise 2.4s calc(var(--stagger) * -0.6s) linear infinite;
 }
 
 .steam {
@@ -64,7 +64,7 @@
   stroke: light-dark(#b98f88, #e8d5d2);
   stroke-width: 2.5;
   stroke-linecap: round;
-  animation: rise 2.4s calc(var(--turn) * -0.6s) linear infinite;
+  animation: rise 2.4s calc(var(--stagger) * -0.6s) linear infinite;
 }
 
 @keyframes shiver {

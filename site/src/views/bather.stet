@@ -1,7 +1,7 @@
 import ../rules/plumbing { comfortable }
 
-// A tub gives a clue while the water's off, and a verdict once it's on.
-pub table Mood | cry: Str | clue: Str   | verdict: Str {
+// A tub gives a clue while the water's off, and says how it feels once it's on.
+pub table Mood | cry: Str | clue: Str   | feeling: Str {
   shivering    | "Brr!"   | "under 40°" | "too cold"
   scalded      | "Ow!"    | "over 40°"  | "too hot"
   singing      | "Ahh!"   | "at 40°"    | "just right"
@@ -24,11 +24,12 @@ table Guest | skin: Literal | color: Literal {
   tufted    | "#f7d6bd"     | "#d2622a"
 }
 
-// One shower, drawn downward from the middle of the junction that runs it.
-pub view Bather(turn: Int, mood: Mood, is_running: Bool) {
-  live guest = Guest.all[turn % Guest.all.size]
+// One shower, drawn downward from the middle of the junction that runs it. The seed picks the
+// guest, and keeps neighbors from moving in time with each other.
+pub view Bather(seed: Int, mood: Mood, is_running: Bool) {
+  live guest = Guest.all[seed % Guest.all.size]
 
-  <g class={mood.name} style.--turn={turn % 5}>
+  <g class={mood.name} style.--stagger={seed % 5}>
     <path class="chrome" d="M-4 0V42Q-17 44 -19 55H19Q17 44 4 42V0z"/>
     if is_running {
       <path
@@ -46,7 +47,7 @@ pub view Bather(turn: Int, mood: Mood, is_running: Bool) {
     </g>
     <Weather mood={mood}/>
     <text class="cry" x="39" y="76" transform="rotate(10 39 76)">{mood.cry}</text>
-    <Tub caption={if is_running { mood.verdict } else { mood.clue }}/>
+    <Tub caption={if is_running { mood.feeling } else { mood.clue }}/>
   </g>
 }
 

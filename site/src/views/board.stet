@@ -43,13 +43,13 @@ pub view Board() {
         <House address={navigation.address}/>
         <Mains width={@width}/>
         for at, node in @nodes key at {
-          if node.is_inlet() { <Supply inlet={node} water={taps.grid[at]}/> }
+          if node.is_inlet() { <Supply inlet={node} water={taps.on_dials[at]}/> }
           for pipe in node.feeds key pipe.from {
             <PipeRun
               from={center(@nodes[pipe.from])}
               to={center(node)}
               width={pipe.width}
-              water={taps.grid[pipe.from]}
+              water={taps.on_dials[pipe.from]}
               is_lit={at == (coach.junction else selection.at) and not game.is_finished}
               is_running={@nodes[pipe.from].row < @wet_rows}
             />
@@ -78,6 +78,6 @@ view Shower(at: Int) {
     aria-label="The bather under {name_of(at)} is {@mood.name}"
     transform="translate({@place.x} {@place.y})"
   >
-    <Bather turn={at + navigation.address.number} mood={@mood} is_running={@is_running}/>
+    <Bather seed={at + navigation.address.number} mood={@mood} is_running={@is_running}/>
   </g>
 }

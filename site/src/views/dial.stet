@@ -13,7 +13,7 @@ import ./layout
 // The face of one inlet or junction. It's a real button, laid over the drawing.
 pub view Dial(at: Int) {
   live node = game.puzzle.nodes[at]
-  live shown = taps.grid[at]
+  live shown = taps.on_dials[at]
   live place = layout.center(@node)
   live is_metered = game.puzzle.has_thermometer(at)
   live is_selected = selection.at == at and not game.is_finished
@@ -62,7 +62,7 @@ pub view Dial(at: Int) {
     }
     if @is_leaking { <span class="drip"><Icon name={icons.droplets}/></span> }
     // The finale has the reason, but may be off the screen.
-    if taps.refusal?.inlet == at { <span class="gauge lock"><Icon name={icons.lock}/></span> }
+    if taps.stuck?.inlet == at { <span class="gauge lock"><Icon name={icons.lock}/></span> }
   </button>
 }
 

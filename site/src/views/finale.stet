@@ -10,9 +10,9 @@ import ../taps
 pub view Finale() {
   <section class="panel" aria-labelledby="finale" tabindex="-1" autofocus={game.has_just_finished}>
     <h2 id="finale">"The water's on!"</h2>
-    if taps.refusal is some(refusal) {
+    if taps.stuck is some(stuck) {
       <p class="danger" role="alert">
-        "{name_of(refusal.inlet)} won't turn, since {name_of(refusal.junction)} wouldn't be a "
+        "{name_of(stuck.inlet)} won't turn, since {name_of(stuck.junction)} wouldn't be a "
         "whole number of degrees."
       </p>
     } else if taps.is_any_turned {

@@ -20,12 +20,12 @@ button {
 
 .erase { grid-area: 1 / 11 / span 2 / auto }
 
-.tap {
+.inlet-key {
   grid-area: span 2 / span 5;
   border: 2px solid var(--water);
   background: color-mix(in srgb, var(--water) 12%, transparent);
 }
-.tap[aria-pressed="true"] { background: color-mix(in srgb, var(--water), black 22%); color: white }
+.inlet-key[aria-pressed="true"] { background: color-mix(in srgb, var(--water), black 22%); color: white }
 .cold { --water: var(--cold) }
 .hot { --water: var(--hot) }
 

@@ -22,14 +22,14 @@ view Keys() {
   <fieldset class="keypad" aria-label="Keypad">
     if selection.is_on_inlet {
       <button
-        class="tap cold"
+        class="inlet-key cold"
         aria-pressed={game.grid[selection.at] == cold}
         on.click={typing.write(cold)}
       >
         <Icon name={icons.snowflake}/>"Cold {cold}°"
       </button>
       <button
-        class="tap hot"
+        class="inlet-key hot"
         aria-pressed={game.grid[selection.at] == hot}
         on.click={typing.write(hot)}
       >

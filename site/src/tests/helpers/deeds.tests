@@ -2,12 +2,12 @@
 import test_tabs { BrowserTab }
 import ./player { dial, pencil, pick, start_over, take_hint, write_note }
 
-pub type Deed = write | turn_inlet | jot | jot_more | erase | take_hint | start_over | undo | redo
+pub type Deed = write | cycle_inlet | jot | jot_more | erase | take_hint | start_over | undo | redo
 
 pub fn perform(tab: BrowserTab, deed: Deed) {
   match deed {
     :write => pencil(tab, "F", "50")
-    :turn_inlet => {
+    :cycle_inlet => {
       pick(tab, "D")
       tab.click(dial("D"))
     }
