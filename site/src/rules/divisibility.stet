@@ -1,4 +1,5 @@
-// The facts about divisibility that the proofs in span.stet rest on. Nothing here ever runs.
+// What "divides" means in the claims about spans, equations and a player's deductions, and the
+// lemmas that the proofs about spans rest on. Nothing here ever runs.
 
 pub spec fn divides(step: Int, n: Int) -> Bool {
   if step == 0 { n == 0 } else { n % step == 0 }

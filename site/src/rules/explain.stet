@@ -1,4 +1,4 @@
-// Puts a step of a hint into words.
+// Puts a step of a hint into words, and any shortlist too, whether it's a hint's or the player's.
 import ./equation { Term }
 import ./hint { Step }
 import ./plumbing { Node, cold, hot, name_of }

@@ -15,7 +15,7 @@ test read {
 expect read("even") == List.filled_by(31, n => 10 + 2 * n)
 expect read("odd odd") == List.filled_by(30, n => 11 + 2 * n)
 
-// The ticket's jottings, and then others that come close to being shortlists.
+// Jottings that come close to being shortlists.
 expect read(each("40-25", "30 80", "25 even", "10-70/0", "25 - 40", "30?")) is none
 expect read(each("", " ", ",", "even odd", "9", "71", "9-20", "60-71", "30 40-25", "evens")) is none
 expect read(each("+30", "-30", "30-", "30°°", "°", "30.0", "30/2", "10-70/", "10-70/-3")) is none
@@ -42,7 +42,7 @@ fn spelled(meaning: Meaning) -> Text {
   }
 }
 
-// The ticket's rule, worked out from the meanings and not from any text.
+// README.md's rule for a shortlist, worked out from the meanings and not from any text.
 fn meant(meanings: [Meaning]) -> List<Int>? {
   var listed = Set<Int>()
   for meaning in meanings {

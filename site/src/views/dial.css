@@ -107,6 +107,7 @@
 .jotting { display: -webkit-box; -webkit-box-orient: vertical; -webkit-line-clamp: 2; overflow: hidden }
 .dial:has(.finding) { background: #ffe169 }
 
+/* layout.stet spreads the rows out at this same width, so change the two together. */
 @media (max-width: 512px) {
   /* A note fills its dial from side to side, so the letter stays above it. */
   .letter { top: -0.35em; left: calc(50% - 0.675em); width: 1.35em; height: 1.35em }

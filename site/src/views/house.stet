@@ -32,7 +32,8 @@ fn roof(building: Building, width: Int) -> Text {
     :cottage => "Q30 14 {middle} 6Q{width - 30} 14 {right} {eaves}"
     :guesthouse => "L70 18H{middle - 50}L{middle} 4L{middle + 50} 18H{width - 70}L{right} {eaves}"
     :hotel => "L24 22H{middle - 110}Q{middle} -12 {middle + 110} 22H{width - 24}L{right} {eaves}"
-    :tower => "V8{"h46v14h22v-14".repeat(width / 68)}H{right}V{eaves}"
+    // As many battlements as will fit, each with the gap after it.
+    :tower => "V8{"h46v14h22v-14".repeat(width / (46 + 22))}H{right}V{eaves}"
   }
 
   "M4 {eaves}{outline}z"

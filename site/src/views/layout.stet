@@ -2,13 +2,17 @@
 import ../rules/building { Building }
 import ../rules/plumbing { Node, cold, hot }
 
+// dial.css moves the letters at this same width, so change the two together.
 const phone = "(max-width: 512px)"
+
 const column_width = 62
-const margin = 84
 const top_row = 142
 const bathroom_height = 190
 
+// How far the outer dials and the walls are from the drawing's sides.
+pub const margin = 84
 pub const wall = 16
+
 pub const eaves = 62
 
 // On a phone, the dials are large for the drawing. So the rows spread out, to keep the pipes in

@@ -1,5 +1,5 @@
 import ../rules/plumbing { Node, Width, cold, hot }
-import ./layout { Point, eaves, wall }
+import ./layout { Point, eaves, margin, wall }
 
 const hot_main = eaves + 16
 const cold_main = eaves + 30
@@ -49,5 +49,7 @@ fn supply_line(inlet: Node, offset: Int, main: Int) -> Text {
   at = layout.center(inlet)
   if inlet.row == 0 { return "M{at.x + offset} {at.y}V{main}" }
 
-  "M{at.x} {at.y + offset}h{if inlet.column == 0 { -68 } else { 68 }}"
+  // A lower inlet is in an outer column, and is fed through the wall beside it.
+  to_wall = margin - wall
+  "M{at.x} {at.y + offset}h{if inlet.column == 0 { -to_wall } else { to_wall }}"
 }
