@@ -7,8 +7,8 @@ import ./rules/sheet { Sheet }
 import ./save
 import ./typing
 
-// A finished grid is locked, so that a stray key can't turn the water off. A note can't do that,
-// and to clear the sheet is to ask for it. A run of typing in one note is undone as a whole.
+// A finished grid is locked, so that a stray key can't turn the water off. A note can't turn it
+// off, and a player who clears the sheet means to. A run of typing in one note is one step of Undo.
 pub table Kind  | heeds_lock: Bool | joins_run: Bool {
   ordinary      | true             | false
   typing_a_note | false            | true

@@ -25,7 +25,10 @@ button {
   border: 2px solid var(--water);
   background: color-mix(in srgb, var(--water) 12%, transparent);
 }
-.inlet-key[aria-pressed="true"] { background: color-mix(in srgb, var(--water), black 22%); color: white }
+.inlet-key[aria-pressed="true"] {
+  background: color-mix(in srgb, var(--water), black 22%);
+  color: white;
+}
 .cold { --water: var(--cold) }
 .hot { --water: var(--hot) }
 
